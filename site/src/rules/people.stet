@@ -12,3 +12,8 @@ pub table Villager | title: Str | trade: Str                       | their: Str 
 }
 
 pub const grown_ups: List<Villager> = Villager.all.filter(who => who != :pip)
+
+// What somebody gains when one of anything passes between two people.
+pub spec fn Villager.share(self, from: Villager, to: Villager) -> Int {
+  if self == to { 1 } else if self == from { -1 } else { 0 }
+}
