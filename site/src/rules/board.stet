@@ -1,0 +1,104 @@
+// The board in the square. It keeps no rates of its own, only the swaps that have been made.
+import ./calendar { Day }
+import ./deals { Deal }
+import ./goods { Goods }
+import ./happenings { Happening }
+import ./money { Good, Pair, Price }
+import ./people { Villager }
+import ./triangle { Rates }
+
+pub data Swap { day: Day, deal: Deal }
+
+pub type Board { pub readonly swaps: List<Swap> = [] }
+  // Only a pair's first swap goes by custom, and each of Pip's leads back to somebody's need.
+  claim every at in 0..@swaps.size { is_traceable(@swaps[at].deal, @swaps[..at]) }
+
+fn is_traceable(deal: Deal, earlier: [Swap]) -> Bool {
+  match deal.reason {
+    :custom => earlier.all(swap => swap.deal.pair != deal.pair)
+    :need(happening) => deal.answers(happening)
+    :round_trip(trip) => earlier.get(trip.opened_by)?.deal.reason is some(:need(_))
+  }
+}
+
+pub fn Board.new() -> Board { Board {} }
+
+// A rate is the price of the pair's latest swap, and until there's been one, there's no rate.
+pub fn Board.rate(self, pair: Pair) -> Price? { @rate_after(pair, @swaps.size) }
+
+// The rate as it stood after the first `count` swaps.
+pub fn Board.rate_after(self, pair: Pair, count: Int) -> Price? {
+  require 0 <= count <= @swaps.size
+  claim (result is none) == every at in 0..count { @swaps[at].deal.pair != pair }
+  claim every at in 0..count {
+    if @swaps[at].deal.pair == pair
+        and every later in at + 1..count { @swaps[later].deal.pair != pair } {
+      result == @swaps[at].deal.price
+    }
+  }
+
+  latest = try @swaps[..count].find_last_where(swap => swap.deal.pair == pair)
+  @swaps[latest].deal.price
+}
+
+pub fn Board.rates(self) -> Rates? { @rates_after(@swaps.size) }
+
+pub fn Board.rates_after(self, count: Int) -> Rates? {
+  require 0 <= count <= @swaps.size
+  claim if result is some(rates) {
+    every pair: Pair { @rate_after(pair, count) == rates.of_pair(pair) }
+  }
+
+  Rates {
+    egg_in_buttons: try @rate_after(:egg_in_buttons, count),
+    favor_in_eggs: try @rate_after(:favor_in_eggs, count),
+    favor_in_buttons: try @rate_after(:favor_in_buttons, count),
+  }
+}
+
+// Whether the deal has a cause, and would move its rate only the way that the cause pushes.
+pub fn Board.warrants(self, deal: Deal) -> Bool {
+  if @rate(deal.pair) is some(chalked) and not deal.gives_way_on(chalked) { return false }
+  is_traceable(deal, @swaps)
+}
+
+// This is the only way to write on the board, and the goods really change hands.
+pub fn Board.settle(edit self, edit goods: Goods, deal: Deal, day: Day) {
+  require goods.allow(deal) and @warrants(deal)
+  claim @swaps == old @swaps + [Swap { day, deal }]
+  claim every who: Villager {
+    every good: Good {
+      goods.holding(who, good)
+        == old goods.holding(who, good) + deal.gain(good) * who.share(deal.host, deal.visitor)
+    }
+  }
+
+  goods.exchange(deal, day, @swaps.size)
+  @swaps.push(Swap { day, deal })
+}
+
+// Whether this swap changed a rate that was already chalked up.
+pub fn Board.is_swing(self, swap: Int) -> Bool {
+  deal = @swaps[swap].deal
+  @rate_after(deal.pair, swap) is some(before) and before.differs_from(deal.price)
+}
+
+// What happened to somebody, to bring this swap about.
+pub fn Board.cause_of(self, swap: Int) -> Happening? {
+  require 0 <= swap < @swaps.size
+  claim if @is_swing(swap) { result is not none }
+
+  origin = if @swaps[swap].deal.reason is :round_trip(trip) { trip.opened_by } else { swap }
+  :need(happening) = @swaps[origin].deal.reason else return none
+  happening
+}
+
+// The swaps that first set a pair's rate and then moved it, oldest first.
+pub fn Board.moves(self, pair: Pair) -> List<Int> {
+  var moves = List<Int>()
+  for at, swap in @swaps {
+    if swap.deal.pair == pair and (moves.is_empty() or @is_swing(at)) { moves.push(at) }
+  }
+
+  moves
+}

@@ -1,0 +1,58 @@
+// What two people agree on a doorstep, and why.
+import ./happenings { Happening }
+import ./money { Good, Lot, Pair, Price }
+import ./people { Villager }
+
+// One of Pip's laps. `opened_by` is the swap that did most to open the gap, and `seen_after` is how
+// many swaps there had been when she noticed it.
+pub data Trip { opened_by: Int, seen_after: Int, lap: Int }
+
+// Custom only sets a pair's first price. Every later swap is for something that happened.
+pub type Reason = custom | need(Happening) | round_trip(Trip)
+
+// The visitor is the one who knocks, and `is_buying` says whether they go home with the ware.
+// Favors change hands one at a time.
+pub data Deal {
+  visitor: Villager,
+  host: Villager,
+  pair: Pair,
+  price: Price,
+  is_buying: Bool,
+  reason: Reason,
+} where visitor != host and (pair.ware != :favor or price.wares == 1)
+
+pub fn Deal.wares(self) -> Lot { Lot { good: @pair.ware, count: @price.wares } }
+
+pub fn Deal.coins(self) -> Lot { Lot { good: @pair.coin, count: @price.coins } }
+
+// What the visitor hands over.
+pub fn Deal.given(self) -> Lot {
+  if @is_buying { @coins() } else { @wares() }
+}
+
+// What the visitor goes home with.
+pub fn Deal.got(self) -> Lot {
+  if @is_buying { @wares() } else { @coins() }
+}
+
+// Whoever knocks is the keen one, so they never do better than the chalked rate.
+pub fn Deal.gives_way_on(self, chalked: Price) -> Bool {
+  if @is_buying { not chalked.is_above(@price) } else { not @price.is_above(chalked) }
+}
+
+// Whether this gets the visitor what the happening left them wanting.
+pub fn Deal.answers(self, happening: Happening) -> Bool {
+  lot = if happening.incident.wants_more { @got() } else { @given() }
+  happening.who == @visitor and lot.good == happening.incident.good
+}
+
+// How much of a good the visitor gains, which is negative for what they pay.
+pub spec fn Deal.gain(self, good: Good) -> Int {
+  if good == @got().good {
+    @got().count
+  } else if good == @given().good {
+    -@given().count
+  } else {
+    0
+  }
+}
