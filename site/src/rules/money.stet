@@ -21,6 +21,9 @@ pub fn Price.is_above(self, other: Price) -> Bool { @coins * other.wares > other
 
 pub fn Price.differs_from(self, other: Price) -> Bool { @is_above(other) or other.is_above(self) }
 
+// The coins for one ware. It's inexact, so it's for drawing and for taste, and no rule rests on it.
+pub fn Price.each(self) -> F64 { F64(@coins) / F64(@wares) }
+
 // Nobody cuts a button in half, so what some wares cost has to be rounded one way or the other.
 pub fn Price.rounded_down(self, wares: Count) -> Int { wares * @coins / @wares }
 
