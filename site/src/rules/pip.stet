@@ -1,0 +1,94 @@
+// How Pip turns a gap in the triangle into three knocks on three doors.
+import random { Rng }
+import ./board { Board }
+import ./deals { Deal, Trip }
+import ./goods { Goods }
+import ./laps { Lap, best_lap }
+import ./money { Pair }
+import ./people { Villager, grown_ups }
+import ./triangle { Way }
+
+// Her first lap, if the triangle is open.
+pub fn notice_gap(board: Board) -> Trip? {
+  way = (try board.rates()?.opening()).way
+  Trip { opened_by: try widest_push(board, way), seen_after: board.swaps.size, lap: 0 }
+}
+
+// Of the neighbors' swaps since the triangle was last shut, the one that opened it most.
+fn widest_push(board: Board, way: Way) -> Int? {
+  var suspects = List<Int>()
+  for at, swap in reverse board.swaps {
+    if swap.deal.reason is :need(_) { suspects.push(at) }
+    if board.rates_after(at)?.opening() is none { break }
+  }
+
+  suspects.max_by(at => push_toward(board, at, way))
+}
+
+fn push_toward(board: Board, swap: Int, way: Way) -> F64 {
+  deal = board.swaps[swap].deal
+  before = board.rate_after(deal.pair, swap) else return 0.0
+  rise = (deal.price.each() / before.each()).ln()
+  if buys(way, deal.pair) { -rise } else { rise }
+}
+
+// Whether going round this way means buying the pair's ware, and not selling it.
+fn buys(way: Way, pair: Pair) -> Bool { (way == :eggs_first) != (pair == :favor_in_buttons) }
+
+// The three deals of her next lap. She gets the chalked rates the first time round, and worse ones
+// each time after. Returns none if the triangle is shut, or if nobody has the goods.
+pub fn plan_lap(trip: Trip, board: Board, goods: Goods, edit rng: Rng) -> List<Deal>? {
+  var lap = try best_lap(try board.rates())
+  if trip.lap > 0 { lap = lap.squeezed() }
+  var doors = copy grown_ups
+  rng.shuffle(edit doors)
+  loop {
+    if knock_on(doors, lap, trip, goods) is some(deals) { return deals }
+    if lap.back == lap.stake { return none }
+
+    // Perhaps somebody could afford her if she asked for less.
+    lap = lap.squeezed()
+  }
+}
+
+// She sets off only if three different neighbors have the goods, so she's never left holding eggs.
+fn knock_on(doors: [Villager], lap: Lap, trip: Trip, goods: Goods) -> List<Deal>? {
+  if goods.holding(:pip, :button) < lap.stake { return none }
+  legs = route(lap.way).map(pair => {
+    offers = doors.map(host => offer(lap, trip, pair, host))
+    offers.filter(deal => goods.can_pay(deal.host, deal.got()))
+  })
+
+  for first in legs[0] {
+    for second in legs[1].filter(deal => deal.host != first.host) {
+      third = legs[2].first_where(deal => deal.host != first.host and deal.host != second.host)
+      if third is some(last) { return [first, second, last] }
+    }
+  }
+
+  none
+}
+
+fn offer(lap: Lap, trip: Trip, pair: Pair, host: Villager) -> Deal {
+  (price, is_buying) = (lap.rates().of_pair(pair), buys(lap.way, pair))
+  Deal { visitor: :pip, host, pair, price, is_buying, reason: :round_trip(trip) }
+}
+
+fn route(way: Way) -> List<Pair> {
+  match way {
+    :eggs_first => [:egg_in_buttons, :favor_in_eggs, :favor_in_buttons]
+    :favor_first => [:favor_in_buttons, :favor_in_eggs, :egg_in_buttons]
+  }
+}
+
+// What she has made on the laps that she finished after the first `since` swaps.
+pub fn profit(board: Board, since: Int = 0) -> Int {
+  var total = 0, stake = 0
+  for swap in board.swaps[since..] {
+    if swap.deal.reason is not :round_trip(_) { continue }
+    if swap.deal.given().good == :button { stake = swap.deal.given().count }
+    if swap.deal.got().good == :button { total += swap.deal.got().count - stake }
+  }
+
+  total
+}
