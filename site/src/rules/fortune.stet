@@ -1,0 +1,142 @@
+// How each incident comes about, and what it does to somebody's goods.
+import random { Rng }
+import ./calendar { Feast, feast_on }
+import ./happenings { Happening, Incident }
+import ./homes { Hen, Homes, summer_coat, whoever_has_most, winter_coat }
+import ./people { Villager, grown_ups }
+
+const fewest_hens = 6
+const most_hens = 9
+const full_basket = 6
+
+// Who an incident befell, and how many things it involved.
+data Outcome { who: Villager, count: Int = 0 }
+
+pub table headline(feast: Feast) -> Incident {
+  :thaw        => :thaw
+  :hatching    => :hatched
+  :wedding     => :cake
+  :heat_wave   => :heat
+  :harvest     => :ripe
+  :first_frost => :frost
+  :deep_snow   => :snowed_in
+  :lanterns    => :gift
+}
+
+// What else might happen today.
+pub fn chances(feast: Feast) -> List<Incident> {
+  any_day: List<Incident> = [:fox, :tripped, :glut, :magpie, :wager, :tangled, :idle]
+  any_day + if feast.is_cold { [:sniffles] } else { [:leak, :goat, :hatched] }
+}
+
+// Makes the incident happen to somebody. Returns none, and changes nothing, if it fits nobody.
+pub fn befall(incident: Incident, edit homes: Homes, edit rng: Rng) -> Happening? {
+  anyone = grown_ups[rng.below(grown_ups.size)]
+  outcome: Outcome? = match incident {
+    :spoiled => spoil(edit homes)
+    :hatched => hatch(edit homes, edit rng)
+    :fox => raid(edit homes)
+    :tripped => trip(edit homes, edit rng)
+    :frost => button_up(edit homes)
+    :thaw => unbutton(edit homes, anyone)
+    :magpie | :wager => lose_buttons(edit homes, incident)
+    :glut | :heat => leader(full_basket, who => homes.basket(who))
+    :tangled => leader(2, who => homes.goods.favors.held_by(who))
+    :cake | :sniffles => Outcome { who: whoever_has_most(who => -homes.basket(who)) }
+    :gift => Outcome { who: homes.richest() }
+    :ripe => Outcome { who: :mungo }
+    :leak | :goat | :snowed_in | :idle => Outcome { who: anyone }
+    :lent_hen | :snipped | :shivering => none  // These take a meddler.
+  }
+
+  outcome.map(befell => Happening {
+    day: homes.day,
+    who: befell.who,
+    incident,
+    count: befell.count,
+  })
+}
+
+// Whoever has most of something, so long as that's at least `least`.
+fn leader(least: Int, amount: fn(Villager) -> Int) -> Outcome? {
+  who = whoever_has_most(amount)
+  if amount(who) < least { return none }
+  Outcome { who, count: amount(who) }
+}
+
+table days_that_eggs_keep(feast: Feast) -> Int {
+  :heat_wave                              => 1
+  :first_frost or :deep_snow or :lanterns => 4
+  else                                    => 2
+}
+
+// Every stale egg in the village goes off, and the news is about whoever lost most.
+fn spoil(edit homes: Homes) -> Outcome? {
+  too_old = homes.day - days_that_eggs_keep(feast_on(homes.day))
+  stale = Villager.all.map(who => homes.goods.eggs.count_laid_by(who, too_old))
+  for who in Villager.all { homes.goods.eggs.lose(who, stale[Int(who)], :spoiled) }
+  leader(1, who => stale[Int(who)])
+}
+
+fn hatch(edit homes: Homes, edit rng: Rng) -> Outcome? {
+  if homes.hens.count(hen => hen.plumage != :lent) >= most_hens { return none }
+  who = try rng.choice(grown_ups.filter(who => homes.basket(who) > 0))
+  homes.goods.eggs.lose(who, 1, :hatched)
+  homes.hens.push(Hen { keeper: who, plumage: :chick, since: homes.day })
+  Outcome { who, count: 1 }
+}
+
+// The fox goes for the fullest coop, and leaves enough hens for the village to get by.
+fn raid(edit homes: Homes) -> Outcome? {
+  grown = homes.hens.filter(hen => hen.plumage == :grown)
+  if grown.size <= fewest_hens { return none }
+  who = whoever_has_most(keeper => grown.count(hen => hen.keeper == keeper))
+  homes.hens.remove(try homes.hens.find_where(hen => hen.keeper == who and hen.plumage == :grown))
+  Outcome { who, count: 1 }
+}
+
+// It takes a string to trip over, and eggs to drop.
+fn trip(edit homes: Homes, edit rng: Rng) -> Outcome? {
+  clumsy = grown_ups.filter(who => homes.basket(who) >= 2 and homes.goods.favors.owed_by(who) > 0)
+  who = try rng.choice(clumsy)
+  count = min(homes.basket(who), 4)
+  homes.goods.eggs.lose(who, count, :broken)
+  Outcome { who, count }
+}
+
+// Everyone sews, and the news is about the one who has least left to spend.
+fn button_up(edit homes: Homes) -> Outcome? {
+  var sewers = List<Outcome>()
+  for who in grown_ups {
+    count = homes.sew_up_to(who, winter_coat(homes.day))
+    if count > 0 { sewers.push(Outcome { who, count }) }
+  }
+
+  sewers.min_by(sewer => homes.pocket(sewer.who))
+}
+
+fn unbutton(edit homes: Homes, first: Villager) -> Outcome? {
+  spare = Villager.all.map(who => max(homes.coat(who) - summer_coat, 0))
+  for who in grown_ups {
+    homes.move_buttons(spare[Int(who)], :coat(who), :pocket(who), :unpicked)
+  }
+
+  if spare[Int(first)] > 0 { return Outcome { who: first, count: spare[Int(first)] } }
+  leader(1, who => spare[Int(who)])
+}
+
+// A third of the fullest pocket goes to the emptiest. A theft is news of the loser, and a wager of
+// the winner.
+fn lose_buttons(edit homes: Homes, incident: Incident) -> Outcome? {
+  (loser, winner) = (homes.richest(), homes.poorest())
+  count = homes.pocket(loser) / 3
+  if loser == winner or count < 2 { return none }
+  is_theft = incident == :magpie
+  homes.move_buttons(
+    count,
+    :pocket(loser),
+    :pocket(winner),
+    if is_theft { :magpie } else { :wager },
+  )
+  Outcome { who: if is_theft { loser } else { winner }, count }
+}

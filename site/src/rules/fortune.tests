@@ -1,0 +1,43 @@
+fn strike(incident: Incident, edit homes: Homes) -> Happening? {
+  var rng = random.new(1)
+  befall(incident, edit homes, edit rng)
+}
+
+test "buttons come off coats at the thaw, and vanish onto them at first frost" {
+  var homes = Homes()
+  expect strike(:thaw, edit homes)?.count == 4
+  expect grown_ups.all(who => homes.coat(who) == 2 and homes.pocket(who) == 16)
+  (day, on_coat) = each((5, 6), (13, 10))
+  homes.day = day
+  expect strike(:frost, edit homes)?.count == on_coat - 2
+  expect grown_ups.all(who => homes.coat(who) == on_coat and homes.pocket(who) == 18 - on_coat)
+}
+
+test "only stale eggs spoil" {
+  var homes = Homes()
+  expect strike(:spoiled, edit homes) is none
+  homes.day = 2
+  _ = homes.gather_eggs()
+  expect strike(:spoiled, edit homes)?.count == 2
+  expect homes.goods.eggs.spoiled == 14 and homes.goods.eggs.fresh.all(egg => egg.laid_on == 2)
+}
+
+test "an egg that hatches becomes a chick" {
+  var homes = Homes()
+  news = strike(:hatched, edit homes) else panic("nothing hatched")
+  expect homes.basket(news.who) == 1 and homes.goods.eggs.hatched == 1
+  expect homes.hens.last() == Hen { keeper: news.who, plumage: :chick }
+}
+
+test "the fox never takes the last six hens" {
+  var homes = Homes()
+  expect strike(:fox, edit homes)?.who == Villager.hattie
+  expect strike(:fox, edit homes) is none and homes.hens.size == 6
+}
+
+test "an incident that fits nobody changes nothing" {
+  var homes = Homes()
+  if strike(Incident.all[each(0..Incident.all.size)], edit homes) is none {
+    expect homes == Homes()
+  }
+}

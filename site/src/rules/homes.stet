@@ -1,0 +1,110 @@
+// Daily life away from the market: hens, suppers and coats. Nothing here can touch the board.
+import ./buttons { Hop, Passage, Place }
+import ./calendar { Day, feast_on, is_hard_winter }
+import ./goods { Goods }
+import ./people { Villager, grown_ups }
+
+pub type Plumage = grown | chick | lent
+
+// `since` is the day that she hatched or arrived.
+pub data Hen { keeper: Villager, plumage: Plumage = :grown, since: Day = 0 }
+
+pub data Homes { day: Day = 0, goods: Goods, hens: List<Hen> }
+
+pub const hens_to_lend = 3
+const days_to_grow_or_go_home = 2
+pub const summer_coat = 2
+
+// What Pip keeps for next year's trading, when she gives the rest away.
+const pips_float = 20
+
+// The story starts as a winter ends, so the coats are still buttoned up.
+pub fn Homes.new() -> Homes {
+  keepers: List<Villager> = [:hattie, :hattie, :hattie, :mungo, :mungo, :gran, :odile]
+  var homes = Homes { goods: Goods(), hens: keepers.map(keeper => Hen { keeper }) }
+  for who in grown_ups {
+    homes.goods.eggs.lay(who, 2, 0)
+    homes.sew_up_to(who, winter_coat(0))
+  }
+
+  homes
+}
+
+pub fn winter_coat(day: Day) -> Int {
+  if is_hard_winter(day) { 10 } else { 6 }
+}
+
+pub fn Homes.pocket(self, who: Villager) -> Int { @goods.buttons.count(:pocket(who)) }
+
+pub fn Homes.coat(self, who: Villager) -> Int { @goods.buttons.count(:coat(who)) }
+
+pub fn Homes.basket(self, who: Villager) -> Int { @goods.eggs.count(who) }
+
+pub fn Homes.spare_hens(self) -> Int { hens_to_lend - @hens.count(hen => hen.plumage == :lent) }
+
+pub fn Homes.move_buttons(edit self, count: Int, from: Place, to: Place, passage: Passage) {
+  @goods.buttons.move(count, Hop { day: @day, from, to, passage })
+}
+
+// Sews on as many of the missing buttons as the pocket has, and returns how many that was.
+pub fn Homes.sew_up_to(edit self, who: Villager, wanted: Int) -> ignorable Int {
+  count = (wanted - @coat(who)).clamp(0, @pocket(who))
+  @move_buttons(count, :pocket(who), :coat(who), :sewn)
+  count
+}
+
+// Overnight, chicks grow up, borrowed hens go home, and snipped coats are mended.
+pub fn Homes.pass_night(edit self) {
+  stays_cold = feast_on(@day).is_cold and feast_on(@day + 1).is_cold
+  @day += 1
+  long_ago = @day - days_to_grow_or_go_home
+  @hens.retain(hen => hen.plumage != :lent or hen.since > long_ago)
+  for edit hen in @hens {
+    if hen.plumage == :chick and hen.since <= long_ago { hen.plumage = :grown }
+  }
+
+  for who in grown_ups {
+    @sew_up_to(who, if stays_cold { winter_coat(@day) } else { summer_coat })
+  }
+}
+
+// Returns how many eggs were laid.
+pub fn Homes.gather_eggs(edit self) -> Int {
+  before = @goods.eggs.laid
+  for perch, hen in @hens {
+    if hen.plumage != :chick { @goods.eggs.lay(hen.keeper, clutch(@day, perch), @day) }
+  }
+
+  @goods.eggs.laid - before
+}
+
+// In a hard winter, only every third hen lays.
+fn clutch(day: Day, perch: Int) -> Size {
+  if is_hard_winter(day) {
+    return if perch % 3 == 0 { 1 } else { 0 }
+  }
+
+  if feast_on(day).season is :spring | :summer { 2 } else { 1 }
+}
+
+// Everyone who has an egg eats one. Returns how many did.
+pub fn Homes.eat_supper(edit self) -> Int {
+  diners = grown_ups.filter(who => @basket(who) > 0)
+  for who in diners { @goods.eggs.lose(who, 1, :eaten) }
+  diners.size
+}
+
+// Pip hands out her year's winnings, each button to whoever has fewest. Returns how many.
+pub fn Homes.share_out_winnings(edit self) -> Int {
+  winnings = max(@pocket(:pip) - pips_float, 0)
+  for _ in 0..winnings { @move_buttons(1, :pocket(:pip), :pocket(@poorest()), :gift) }
+  winnings
+}
+
+pub fn Homes.poorest(self) -> Villager { whoever_has_most(who => -@pocket(who)) }
+
+pub fn Homes.richest(self) -> Villager { whoever_has_most(who => @pocket(who)) }
+
+pub fn whoever_has_most(amount: fn(Villager) -> Int) -> Villager {
+  grown_ups.max_by(amount) else panic("the village is empty")
+}

@@ -1,0 +1,20 @@
+test "hens lay less as the year goes on, and hardly at all in a hard winter" {
+  (day, laid) = each((0, 14), (4, 7), (6, 7), (14, 3))
+  var homes = Homes { ..Homes(), day }
+  expect homes.gather_eggs() == laid
+}
+
+test "a chick lays once she has had two nights to grow" {
+  var homes = Homes { ..Homes(), hens: [Hen { keeper: :wren, plumage: :chick }] }
+  homes.pass_night()
+  expect homes.gather_eggs() == 0
+  homes.pass_night()
+  expect homes.gather_eggs() == 2 and homes.basket(:wren) == 4
+}
+
+test "Pip's winnings go to the emptiest pockets" {
+  var homes = Homes()
+  homes.move_buttons(12, :pocket(:wren), :pocket(:pip), :wager)
+  expect homes.share_out_winnings() == 10
+  expect homes.pocket(:pip) == 20 and homes.pocket(:wren) == 10
+}
