@@ -6,7 +6,7 @@ import ./homes { Hen, Homes, summer_coat, whoever_has_most, winter_coat }
 import ./people { Villager, grown_ups }
 
 const fewest_hens = 6
-const most_hens = 9
+const most_hens = 11
 const full_basket = 6
 
 // Who an incident befell, and how many things it involved.
@@ -26,7 +26,8 @@ pub table headline(feast: Feast) -> Incident {
 // What else might happen today.
 pub fn chances(feast: Feast) -> List<Incident> {
   any_day: List<Incident> = [:fox, :tripped, :glut, :magpie, :wager, :tangled, :idle]
-  any_day + if feast.is_cold { [:sniffles] } else { [:leak, :goat, :hatched] }
+  in_season: List<Incident> = if feast.is_cold { [:sniffles] } else { [:leak, :goat, :hatched] }
+  (any_day + in_season).filter(incident => incident != headline(feast))
 }
 
 // Makes the incident happen to somebody. Returns none, and changes nothing, if it fits nobody.
@@ -43,7 +44,7 @@ pub fn befall(incident: Incident, edit homes: Homes, edit rng: Rng) -> Happening
     :glut | :heat => leader(full_basket, who => homes.basket(who))
     :tangled => leader(2, who => homes.goods.favors.held_by(who))
     :cake | :sniffles => Outcome { who: whoever_has_most(who => -homes.basket(who)) }
-    :gift => Outcome { who: homes.richest() }
+    :gift => fill_stockings(edit homes)
     :ripe => Outcome { who: :mungo }
     :leak | :goat | :snowed_in | :idle => Outcome { who: anyone }
     :lent_hen | :snipped | :shivering => none  // These take a meddler.
@@ -79,7 +80,9 @@ fn spoil(edit homes: Homes) -> Outcome? {
 }
 
 fn hatch(edit homes: Homes, edit rng: Rng) -> Outcome? {
-  if homes.hens.count(hen => hen.plumage != :lent) >= most_hens { return none }
+  // The last few perches are kept for Hatching Day.
+  perches = if feast_on(homes.day) == :hatching { most_hens } else { most_hens - 3 }
+  if homes.hens.count(hen => hen.plumage != :lent) >= perches { return none }
   who = try rng.choice(grown_ups.filter(who => homes.basket(who) > 0))
   homes.goods.eggs.lose(who, 1, :hatched)
   homes.hens.push(Hen { keeper: who, plumage: :chick, since: homes.day })
@@ -123,6 +126,12 @@ fn unbutton(edit homes: Homes, first: Villager) -> Outcome? {
 
   if spare[Int(first)] > 0 { return Outcome { who: first, count: spare[Int(first)] } }
   leader(1, who => spare[Int(who)])
+}
+
+fn fill_stockings(edit homes: Homes) -> Outcome? {
+  before = Villager.all.map(who => homes.pocket(who))
+  homes.share_out_winnings()
+  leader(1, who => homes.pocket(who) - before[Int(who)])
 }
 
 // A third of the fullest pocket goes to the emptiest. A theft is news of the loser, and a wager of

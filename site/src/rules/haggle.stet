@@ -42,7 +42,7 @@ fn offers(happening: Happening, pair: Pair, board: Board) -> List<Deal> {
 
 fn prices_near(chalked: Price, pair: Pair, is_buying: Bool) -> List<Price> {
   (fewest, most) = if pair.ware == :egg { (2, 4) } else { (1, 1) }
-  most_conceded = if pair.coin == :egg { 1 } else { 2 }
+  most_conceded = if pair.coin == :egg { 1 } else { 3 }
   var prices = List<Price>()
   for wares in fewest..=most {
     for conceded in 0..=most_conceded {
@@ -62,19 +62,20 @@ fn prices_near(chalked: Price, pair: Pair, is_buying: Bool) -> List<Price> {
 // Hosts like to get something for their trouble, and everyone would rather pay with what they have
 // plenty of. Prices far from custom feel wrong, which stops the rates from wandering off for good.
 fn appeal(deal: Deal, board: Board, goods: Goods) -> F64 {
-  is_concession = board.rate(deal.pair) is some(chalked) and chalked.differs_from(deal.price)
+  chalked = board.rate(deal.pair) else deal.price
+  concession = min((deal.price.each() / chalked.each()).log2().abs(), 0.5)
   strangeness = (deal.price.each() / customary(deal.pair).each()).log2()
-  (if is_concession { 2.0 } else { 0.0 })
-    - 2.0 * strangeness * strangeness
+  5.0 * concession
+    - 3.0 * strangeness * strangeness
     + ease_of_paying(goods, deal.visitor, deal.given())
     + ease_of_paying(goods, deal.host, deal.got())
 }
 
 fn ease_of_paying(goods: Goods, who: Villager, lot: Lot) -> F64 {
-  left = F64(goods.holding(who, lot.good) - lot.count)
+  stock = F64(goods.holding(who, lot.good))
   match lot.good {
-    :button => min(left / 20.0, 1.0)
-    :egg => min(left / 5.0, 1.0)
-    :favor => min(0.8 + left / 8.0, 0.7)
+    :button => min(stock / 24.0, 1.5)
+    :egg => min(stock / 7.0, 1.0)
+    :favor => min(0.7 + stock / 8.0, 0.7)
   }
 }

@@ -95,7 +95,7 @@ pub fn Homes.eat_supper(edit self) -> Int {
 }
 
 // Pip hands out her year's winnings, each button to whoever has fewest. Returns how many.
-pub fn Homes.share_out_winnings(edit self) -> Int {
+pub fn Homes.share_out_winnings(edit self) -> ignorable Int {
   winnings = max(@pocket(:pip) - pips_float, 0)
   for _ in 0..winnings { @move_buttons(1, :pocket(:pip), :pocket(@poorest()), :gift) }
   winnings

@@ -1,0 +1,181 @@
+// The village as a story that's told one scene at a time. The page shows whatever the scene is.
+import random { Rng }
+import ./board { Board }
+import ./calendar { Feast, feast_on }
+import ./deals { Deal, Trip }
+import ./favors { Favor }
+import ./fortune { befall, chances, headline }
+import ./happenings { Happening, Incident }
+import ./haggle { find_deal }
+import ./homes { Homes }
+import ./money { Pair, customary }
+import ./people { Villager }
+import ./pip
+
+pub type Scene =
+  | dawn(laid: Int)
+  | news(Happening)
+  | haggle(Deal)
+  | swap(number: Int)
+  | no_takers(Happening)
+  | pip_notices
+  | pip_rests(profit: Int)
+  | party
+  | supper(eaten: Int)
+  | yank(List<Favor>)
+
+// Something that's due to be played. Some cues turn out to have nothing to show.
+type Cue =
+  | dawn
+  | incident(Incident)
+  | chance
+  | errand(Happening)
+  | haggle(Deal)
+  | settle(Deal)
+  | pip(Trip?)
+  | party
+  | supper
+  | yank
+
+pub type Village {
+  pub readonly homes: Homes,
+  pub readonly board: Board,
+  pub readonly scene: Scene,
+  agenda: List<Cue>,
+  rng: Rng,
+}
+
+// The board starts blank, so the first morning opens with one swap of each pair.
+pub fn Village.new(seed: Int) -> Village {
+  claim result.board.swaps.is_empty()
+
+  var homes = Homes()
+  scene = Scene.dawn(homes.gather_eggs())
+  openers: List<Cue> = [
+    opener(:bram, :hattie, :favor_in_eggs, is_buying: false),
+    opener(:wren, :mungo, :egg_in_buttons),
+    opener(:alder, :gran, :favor_in_buttons),
+  ]
+
+  Village { homes, board: Board(), scene, agenda: openers + plan_day(:thaw), rng: random.new(seed) }
+}
+
+fn opener(visitor: Villager, host: Villager, pair: Pair, is_buying: Bool = true) -> Cue {
+  :haggle(Deal { visitor, host, pair, price: customary(pair), is_buying, reason: :custom })
+}
+
+fn plan_day(feast: Feast) -> List<Cue> {
+  news = Cue.incident(headline(feast))
+  market: List<Cue> = [:chance, :incident(:spoiled), :pip(none)]
+  match feast {
+    :wedding => [news] + market + [:party, :supper, :dawn]
+    :harvest => [news] + market + [:supper, :yank, :dawn]
+    :lanterns => market + [:party, news, :supper, :dawn]
+    :hatching | :deep_snow => [news, :chance] + market + [:supper, :dawn]
+    else => [news] + market + [:supper, :dawn]
+  }
+}
+
+pub fn Village.feast(self) -> Feast { feast_on(@homes.day) }
+
+// Moves on to the next scene.
+pub fn Village.step(edit self) {
+  // A swap is never made off stage. The board gains one just when the new scene is that swap.
+  claim @board.swaps.starts_with(old @board.swaps)
+  claim if @scene is :swap(number) {
+    number == old @board.swaps.size and @board.swaps.size == number + 1
+  } else {
+    @board.swaps.size == old @board.swaps.size
+  }
+
+  loop {
+    invariant identical(@board, old @board)
+
+    cue = @agenda.remove(0)
+    if @play(cue) is some(scene) {
+      @scene = scene
+      return
+    }
+  }
+}
+
+fn Village.play(edit self, cue: Cue) -> Scene? {
+  match cue {
+    :dawn => @wake()
+    :incident(incident) => @suffer(incident)
+    :chance => @take_a_chance()
+    :errand(happening) => @run_errand(happening)
+    :haggle(deal) => @start_haggling(deal)
+    :settle(deal) => @shake_hands(deal)
+    :pip(trip) => @send_pip(trip)
+    :party => Scene.party
+    :supper => Scene.supper(@homes.eat_supper())
+    :yank => @yank()
+  }
+}
+
+fn Village.wake(edit self) -> Scene {
+  @homes.pass_night()
+  @agenda.append(plan_day(@feast()))
+  :dawn(@homes.gather_eggs())
+}
+
+fn Village.suffer(edit self, incident: Incident) -> Scene? {
+  happening = try befall(incident, edit @homes, edit @rng)
+  @agenda.insert(0, :errand(happening))
+  :news(happening)
+}
+
+fn Village.take_a_chance(edit self) -> Scene? {
+  claim result is none or result is some(:news(_))
+
+  var incidents = chances(@feast())
+  @rng.shuffle(edit incidents)
+  for incident in incidents {
+    if @suffer(incident) is some(scene) { return scene }
+  }
+
+  none
+}
+
+fn Village.run_errand(edit self, happening: Happening) -> Scene {
+  deal = find_deal(happening, @board, @homes.goods, edit @rng) else return :no_takers(happening)
+  @start_haggling(deal)
+}
+
+fn Village.start_haggling(edit self, deal: Deal) -> Scene {
+  @agenda.insert(0, :settle(deal))
+  :haggle(deal)
+}
+
+fn Village.shake_hands(edit self, deal: Deal) -> Scene {
+  @board.settle(edit @homes.goods, deal, @homes.day)
+  :swap(@board.swaps.size - 1)
+}
+
+// `so_far` is the lap that she's about to run, if she's already out. Should somebody else have
+// traded since her last one, she has to read the board again.
+fn Village.send_pip(edit self, so_far: Trip?) -> Scene? {
+  if so_far is some(trip) and @board.swaps.size == trip.seen_after + 3 * trip.lap {
+    return @start_lap(trip)
+  }
+
+  @agenda.insert(0, :pip(try pip.notice_gap(@board)))
+  :pip_notices
+}
+
+fn Village.start_lap(edit self, trip: Trip) -> Scene? {
+  deals = pip.plan_lap(trip, @board, @homes.goods, edit @rng)
+    else return :pip_rests(pip.profit(@board, since: trip.seen_after))
+
+  next = Cue.pip(Trip { ..trip, lap: trip.lap + 1 })
+  @agenda.replace_range(0, 0, deals.map(deal => Cue.haggle(deal)) + [next])
+  none
+}
+
+// On harvest night, each holder in turn pulls in all their strings.
+fn Village.yank(edit self) -> Scene? {
+  holder = (try @homes.goods.favors.strings.first()).holder
+  @agenda.insert(0, :yank)
+  :yank(@homes.goods.favors.call_in(holder))
+}

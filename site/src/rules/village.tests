@@ -1,0 +1,96 @@
+import ./buttons { gross }
+import ./money { Good, Price }
+
+// Somebody who can't see the books, and notes down only what the scenes show.
+type Onlooker {
+  prices: Map<Pair, Price> = Map(),
+  news: List<Happening> = [],
+  haggled: Deal? = none,
+}
+
+fn Onlooker.watch(edit self, village: Village) {
+  match village.scene {
+    :news(happening) => @news.push(happening)
+    :haggle(deal) => @haggled = deal
+    :swap(number) => {
+      deal = @haggled.take() else panic("there was a swap that nobody haggled over")
+      if @prices.has(deal.pair) {
+        expect village.board.cause_of(number) is some(cause) and @news.has(cause)
+      }
+
+      @prices[deal.pair] = deal.price
+    }
+    else => {}
+  }
+
+  for pair in Pair.all { expect village.board.rate(pair) == @prices.get(pair) }
+}
+
+fn check_the_books(homes: Homes) {
+  eggs = homes.goods.eggs
+  in_baskets = Villager.all.sum(who => homes.basket(who))
+  expect in_baskets + eggs.eaten + eggs.spoiled + eggs.hatched + eggs.broken == eggs.laid
+  expect Villager.all.sum(who => homes.pocket(who) + homes.coat(who)) == gross
+  expect Villager.all.sum(who => homes.goods.holding(who, :favor)) == 0
+}
+
+test "for two years, every rate is one that was seen, for a reason that was seen" {
+  var village = Village(each(0..6)), onlooker = Onlooker {}
+  while village.homes.day < 17 {
+    village.step()
+    onlooker.watch(village)
+    check_the_books(village.homes)
+  }
+}
+
+test "Pip never loses, and nearly always shuts the triangle" {
+  var village = Village(each(0..4)), pocket = 0, runs = 0, shut = 0
+  while village.homes.day < 24 {
+    village.step()
+    if village.scene == :pip_notices { pocket = village.homes.pocket(:pip) }
+    :pip_rests(profit) = village.scene else continue
+    expect profit >= 0
+    expect Good.all.map(good => village.homes.goods.holding(:pip, good)) == [pocket + profit, 0, 0]
+    runs += 1
+    if village.board.rates()?.gape() == 0 { shut += 1 }
+  }
+
+  expect shut * 4 >= runs * 3
+  expect pip.profit(village.board) >= 40
+}
+
+test "Pip never lets an open triangle go unnoticed until evening" {
+  var village = Village(each(0..4)), noticed_on = -1
+  while village.homes.day < 16 {
+    village.step()
+    if village.scene == :pip_notices { noticed_on = village.homes.day }
+    is_dusk = if village.feast() == :lanterns {
+      village.scene == :party
+    } else {
+      village.scene is :supper(_)
+    }
+
+    if is_dusk {
+      expect noticed_on == village.homes.day or village.board.rates()?.gape() == 0
+    }
+  }
+}
+
+test "harvest night yanks every debtor, and leaves no strings" {
+  var village = Village(1), yanked = List<Favor>()
+  while not (village.feast() == :harvest and village.scene is :supper(_)) { village.step() }
+  strings = copy village.homes.goods.favors.strings
+  while village.feast() == :harvest {
+    village.step()
+    if village.scene is :yank(favors) { yanked.extend(favors) }
+  }
+
+  expect strings.size > 0 and yanked.size == strings.size
+  expect strings.all(favor => yanked.has(favor)) and village.homes.goods.favors.strings.is_empty()
+}
+
+test "after ten years the rates are still sensible" {
+  var village = Village(7)
+  while village.homes.day < 80 { village.step() }
+  expect village.board.swaps.all(swap => swap.deal.price.coins <= 24)
+}
