@@ -149,6 +149,7 @@ fn Village.start_haggling(edit self, deal: Deal) -> Scene {
 }
 
 fn Village.shake_hands(edit self, deal: Deal) -> Scene {
+  // allow(slow-guard): The board checks each deal once more, at the moment that it's made.
   @board.settle(edit @homes.goods, deal, @homes.day)
   :swap(@board.swaps.size - 1)
 }
