@@ -7,6 +7,8 @@ import ./people { Villager }
 // many swaps there had been when she noticed it.
 pub data Trip { opened_by: Int, seen_after: Int, lap: Int }
 
+pub fn Trip.first_swap(self) -> Int { @seen_after + 3 * @lap }
+
 // Custom only sets a pair's first price. Every later swap is for something that happened.
 pub type Reason = custom | need(Happening) | round_trip(Trip)
 

@@ -78,6 +78,25 @@ fn plan_day(feast: Feast) -> List<Cue> {
 
 pub fn Village.feast(self) -> Feast { feast_on(@homes.day) }
 
+// The deal that's being haggled over, or has just been made.
+pub fn Village.deal_on_stage(self) -> Deal? {
+  match @scene {
+    :haggle(deal) => deal
+    :swap(number) => @board.swaps[number].deal
+    else => none
+  }
+}
+
+// The three deals of the lap that Pip is running: those she has made, and those still to come.
+pub fn Village.deals_of_lap(self, trip: Trip) -> List<Deal> {
+  var deals = @board.swaps[trip.first_swap()..].map(swap => swap.deal)
+  for cue in @agenda {
+    if cue is :haggle(deal) | :settle(deal) { deals.push(deal) }
+  }
+
+  deals
+}
+
 // Moves on to the next scene.
 pub fn Village.step(edit self) {
   // A swap is never made off stage. The board gains one just when the new scene is that swap.
@@ -157,9 +176,7 @@ fn Village.shake_hands(edit self, deal: Deal) -> Scene {
 // `so_far` is the lap that she's about to run, if she's already out. Should somebody else have
 // traded since her last one, she has to read the board again.
 fn Village.send_pip(edit self, so_far: Trip?) -> Scene? {
-  if so_far is some(trip) and @board.swaps.size == trip.seen_after + 3 * trip.lap {
-    return @start_lap(trip)
-  }
+  if so_far is some(trip) and @board.swaps.size == trip.first_swap() { return @start_lap(trip) }
 
   @agenda.insert(0, :pip(try pip.notice_gap(@board)))
   :pip_notices

@@ -1,0 +1,56 @@
+// How amounts, rates and dates are put into words.
+import ../rules/calendar { Day, feast_on, year_of }
+import ../rules/money { Good, Lot, Pair, Price }
+import ../rules/triangle { Rates }
+
+pub fn amount(count: Int, good: Good) -> Text { count.with_noun(good.name, "{good.name}s") }
+
+pub fn lot(goods: Lot) -> Text {
+  if goods == Lot { good: :favor, count: 1 } { "a favor" } else { amount(goods.count, goods.good) }
+}
+
+// The coins for one ware, as an exact mixed number.
+pub fn figure(price: Price) -> Text {
+  (whole, over) = (price.coins / price.wares, price.coins % price.wares)
+  if over == 0 { return "{whole}" }
+  common = over.gcd(price.wares)
+  part = fraction(over / common, price.wares / common)
+  if whole == 0 { part.trim() } else { "{whole}{part}" }
+}
+
+fn fraction(top: Int, bottom: Int) -> Text {
+  match (top, bottom) {
+    (1, 2) => "½"
+    (1, 3) => "⅓"
+    (2, 3) => "⅔"
+    (1, 4) => "¼"
+    (3, 4) => "¾"
+    else => " {top}/{bottom}"
+  }
+}
+
+// The words that follow a rate's figure.
+pub fn units(pair: Pair, price: Price?) -> Text {
+  is_singular = price is some(known) and known.coins <= known.wares
+  "{pair.coin.name}{if is_singular { "" } else { "s" }} to the {pair.ware.name}"
+}
+
+pub fn rate(pair: Pair, price: Price?) -> Text {
+  "{price.map(known => figure(known)) else "?"} {units(pair, price)}"
+}
+
+pub fn date(day: Day) -> Text { "{feast_on(day).title}, year {year_of(day)}" }
+
+pub fn verdict(rates: Rates?) -> Text {
+  known = rates else return "There's no triangle until all three swaps have been seen."
+  opening = known.opening()?.in_lowest_terms() else return "Shut. A round trip breaks even."
+  route = if opening.way == :eggs_first { "eggs, then favors" } else { "favors, then eggs" }
+  "Open! Buy {route}, and get {opening.back} buttons back for every {opening.stake}."
+}
+
+expect rate(:favor_in_eggs, Price { wares: 1, coins: 3 }) == "3 eggs to the favor"
+expect rate(:egg_in_buttons, Price { wares: 4, coins: 10 }) == "2½ buttons to the egg"
+expect rate(:egg_in_buttons, Price { wares: 3, coins: 2 }) == "⅔ button to the egg"
+expect rate(:favor_in_buttons, none) == "? buttons to the favor"
+expect figure(Price { wares: 5, coins: 13 }) == "2 3/5"
+expect date(12) == "Harvest, year 2"

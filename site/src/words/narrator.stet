@@ -1,0 +1,106 @@
+// The caption under each scene, and what people say as they haggle.
+import ./amounts { amount, figure, lot }
+import ./gossip
+import ../rules/board { Board }
+import ../rules/calendar { is_hard_winter }
+import ../rules/deals { Deal, Trip }
+import ../rules/favors { Favor }
+import ../rules/money { Price }
+import ../rules/village { Village }
+
+pub fn caption(village: Village) -> Text {
+  if village.deal_on_stage()?.reason is some(:round_trip(trip)) { return lap(village, trip) }
+  match village.scene {
+    :dawn(laid) => dawn(village, laid)
+    :news(happening) => gossip.news(happening)
+    :haggle(deal) => "{deal.visitor.title} goes to haggle with {deal.host.title}."
+    :swap(number) => "{handover(village.board.swaps[number].deal)} {effect(village.board, number)}"
+    :no_takers(happening) => "{happening.who.title} can't find a deal. No swap, so no rate moves."
+    :pip_notices => "Pip squints at the triangle, and counts on her fingers."
+    :pip_rests(profit) => pips_day(village.board, profit)
+    :party if village.feast() == :wedding => "The scarecrows are married, and everybody dances."
+    :party => "It's the longest night, and the whole village carries lanterns round the square."
+    :supper(eaten) => "The village eats {amount(eaten, :egg)} for supper, and goes to bed."
+    :yank(favors) => yank(favors)
+  }
+}
+
+fn dawn(village: Village, laid: Int) -> Text {
+  if village.homes.day == 0 {
+    return "The square is blank. There are no rates until somebody swaps."
+  }
+
+  weather = if is_hard_winter(village.homes.day) { " It's a hard winter." } else { "" }
+  "{village.feast().title}.{weather} The hens lay {amount(laid, :egg)}."
+}
+
+pub fn handover(deal: Deal) -> Text {
+  "{deal.visitor.title} gives {deal.host.title} {lot(deal.given())} for {lot(deal.got())}."
+}
+
+// What a swap did to its rate.
+pub fn effect(board: Board, swap: Int) -> Text {
+  deal = board.swaps[swap].deal
+  now = amounts.rate(deal.pair, deal.price)
+  before = board.rate_after(deal.pair, swap) else return "That's chalked up as {now}."
+  if not before.differs_from(deal.price) { return "The rate stays at {now}." }
+  "The rate {if deal.price.is_above(before) { "rises" } else { "falls" }} from {figure(before)} to {now}."
+}
+
+// Pip is too quick for a caption at each door, so one covers the whole lap.
+fn lap(village: Village, trip: Trip) -> Text {
+  deals = village.deals_of_lap(trip)
+  chain =
+    ([deals[0].given()].list() + deals.map(deal => deal.got())).map(step => lot(step)).join(" → ")
+  if trip.lap == 0 {
+    "Pip is off! {chain}."
+  } else {
+    "Lap {trip.lap + 1}. The neighbors get wise: {chain}."
+  }
+}
+
+fn pips_day(board: Board, profit: Int) -> Text {
+  ending = if board.rates()?.opening() is none {
+    "Snap! That lap broke even, so the triangle is shut."
+  } else {
+    "There aren't the goods for a lap, so the triangle stays open."
+  }
+
+  takings = if profit == 0 {
+    "Pip makes nothing this time."
+  } else {
+    "Pip is {amount(profit, :button)} richer."
+  }
+
+  "{ending} {takings}"
+}
+
+fn yank(favors: [Favor]) -> Text {
+  var names = List<Text>()
+  for favor in favors { names.push_unique(favor.debtor.title) }
+  "{favors[0].holder.title} calls in {amount(favors.size, :favor)}, and yanks {names.join(" and ")} out of bed to bring in the harvest!"
+}
+
+// The visitor's offer at the chalked rate, and the host's answer.
+pub fn banter(deal: Deal, chalked: Price?) -> (Text, Text) {
+  going = chalked else deal.price
+  wares = deal.price.wares
+  hoped = max(if deal.is_buying { going.rounded_down(wares) } else { going.rounded_up(wares) }, 1)
+  coins = amount(hoped, deal.pair.coin)
+  offer = if deal.is_buying {
+    "{coins} for {lot(deal.wares())}?"
+  } else {
+    "Give me {coins} for {lot(deal.wares())}?"
+  }
+
+  if hoped == deal.price.coins { return (offer, "Fair enough.") }
+  retort = if deal.visitor == :pip {
+    "You again?"
+  } else if deal.is_buying {
+    "In a hurry?"
+  } else {
+    "Keen to sell?"
+  }
+
+  (offer, "{retort} Make it {deal.price.coins}.")
+}
