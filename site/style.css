@@ -6,5 +6,102 @@
   --font-sans: Felt, "Comic Sans MS", sans-serif;
   --font-heading: var(--font-sans);
   --font-size: 17px;
+  --ink: #2b2233;
+  --paper: #fffdf5;
+  --highlighter: #ffe45c;
+  --wonky: 14px 6px 16px 7px / 7px 15px 6px 14px;
   font-synthesis: none;
+}
+
+body { background: #f6eedb; color: var(--ink) }
+h1, h2, h3, p { margin: 0; letter-spacing: 0 }
+
+button:not(.plain) {
+  border: 2.5px solid var(--ink);
+  border-radius: var(--wonky);
+  background: var(--paper);
+  color: var(--ink);
+  box-shadow: none;
+
+  &:hover:enabled { background: #fff3b0 }
+  &[aria-pressed="true"], &[aria-pressed="true"]:hover, &.waiting { background: var(--highlighter) }
+}
+
+/* The village is as large as it can be with its caption still in the window. */
+main {
+  display: grid;
+  grid-template-columns: minmax(0, max(640px, (100dvh - 164px) * 1200 / 760)) minmax(290px, 350px);
+  justify-content: center;
+  gap: 8px 16px;
+  padding: 10px 16px;
+}
+
+main > header {
+  grid-column: 1 / -1;
+  display: flex;
+  flex-wrap: wrap;
+  align-items: center;
+  justify-content: space-between;
+  gap: 6px 20px;
+}
+
+h1 {
+  font-size: 32px;
+  line-height: 1.3;
+  rotate: -1deg;
+  -webkit-text-stroke: 1px;
+  background: linear-gradient(transparent 55%, var(--highlighter) 55% 90%, transparent 90%);
+}
+
+.stage, aside { display: flex; flex-direction: column; gap: 10px; min-width: 0 }
+
+.sheet {
+  padding: 10px 12px;
+  border: 3px solid var(--ink);
+  border-radius: var(--wonky);
+  background: var(--paper);
+}
+
+.calendar { display: flex; flex-wrap: wrap; align-items: center; gap: 4px }
+.calendar strong { margin-right: 6px }
+
+.day {
+  padding: 4px 8px;
+  border: 2.5px solid transparent;
+  border-radius: var(--wonky);
+  font-size: 15px;
+  white-space: nowrap;
+
+  &.in-spring { background: #c5ec9a }
+  &.in-summer { background: #ffe680 }
+  &.in-autumn { background: #ffc58f }
+  &.in-winter { background: #c4e4fa }
+  &:hover, &.awaited { border: 2.5px dashed var(--ink) }
+  &[aria-current] { border: 2.5px solid var(--ink); rotate: -2deg }
+}
+
+.narration { display: flex; align-items: center; gap: 12px }
+
+.caption {
+  flex: 1;
+  display: flex;
+  align-items: center;
+  min-height: 70px;
+  padding: 4px 14px;
+  border: 3px solid var(--ink);
+  border-radius: var(--wonky);
+  background: #fff3b0;
+  font-size: 21px;
+  line-height: 1.25;
+}
+
+.pacing { display: flex; gap: 4px }
+.pacing button { width: 42px; height: 42px; padding: 0 }
+
+@media (width < 900px) {
+  main { grid-template-columns: minmax(0, 1fr); padding: 8px }
+  h1 { font-size: 26px }
+  .day { padding: 3px 5px; font-size: 13px }
+  .narration { flex-direction: column; gap: 8px }
+  .caption { align-self: stretch; flex: none; min-height: 80px; font-size: 17px }
 }

@@ -1,10 +1,46 @@
-import test_tabs { css, open_tab, wait }
+import test_tabs { becomes_true, css, open_blank_tab, wait }
+import ./visits { caption, rates, visit, watch_until }
 
 with test_tabs
 
-test "the browser accepts the handwriting" {
-  tab = open_tab("/")
-  wait(100ms)
-  expect tab.bounding_box(css("h1")).height > 0.0
+test "the page loads, handwriting and all, with no complaint from the browser" {
+  tab = visit()
+  wait(1s)
   expect tab.browser_messages().is_empty()
+}
+
+test "a rate appears only when its swap does" {
+  tab = visit()
+  watch_until(tab, "Bram goes to haggle with Hattie.")
+  expect rates(tab) == ["? buttons to the egg", "? eggs to the favor", "? buttons to the favor"]
+  watch_until(tab, "Bram gives Hattie a favor for 3 eggs.")
+  expect rates(tab) == ["? buttons to the egg", "3 eggs to the favor", "? buttons to the favor"]
+  watch_until(tab, "Alder gives Gran 6 buttons for a favor.")
+  expect rates(tab) == ["2 buttons to the egg", "3 eggs to the favor", "6 buttons to the favor"]
+  expect tab.texts(css(".verdict")) == ["Shut. A round trip breaks even."]
+}
+
+test "nothing happens while it's paused" {
+  tab = visit()
+  tab.click("Pause")
+  wait(4s)
+  expect caption(tab).starts_with("The square is blank.")
+  tab.click("Play")
+  wait(4s)
+  expect caption(tab) == "Bram goes to haggle with Hattie."
+}
+
+test "it starts paused for someone who asks for less motion" {
+  tab = open_blank_tab()
+  tab.set_reduced_motion(true)
+  tab.visit("/")
+  expect tab.is_visible("Play")
+}
+
+test "hurrying stops at the dawn of the chosen day" {
+  tab = visit()
+  tab.click("Hatching Day")
+  expect becomes_true(20s, () => tab.texts(css("[aria-current]")) == ["Hatching Day"])
+  wait(2s)
+  expect caption(tab) == "Hatching Day. The hens lay 14 eggs."
 }

@@ -1,0 +1,54 @@
+// The village's scenes, played against a clock.
+import ../rules/village { Village }
+
+pub type Show {
+  pub readonly village: Village,
+
+  // Seconds since this scene began, and since the show did.
+  pub readonly elapsed: F64 = 0.0,
+  pub readonly clock: F64 = 0.0,
+}
+
+pub fn Show.new(seed: Int) -> Show { Show { village: Village(seed) } }
+
+// However much time has passed, this goes on by one scene at most. The page draws after each call,
+// so no swap can slip by between two frames.
+pub fn Show.advance(edit self, seconds: F64) {
+  claim @village.board.swaps.size == old @village.board.swaps.size
+    or (@village.scene is :swap(number)
+      and number == old @village.board.swaps.size
+      and @village.board.swaps.size == number + 1)
+
+  @clock += seconds
+  @elapsed += seconds
+  if @elapsed < @length() { return }
+  @elapsed = 0.0
+  @village.step()
+}
+
+// How much of the scene has been played, from 0 to 1.
+pub fn Show.progress(self) -> F64 { @elapsed / @length() }
+
+fn Show.length(self) -> F64 {
+  (haggling, swapping) = match @village.deal_on_stage()?.reason {
+    some(:round_trip(_)) => (1.1, 0.7)
+    some(:custom) => (2.2, 1.6)
+    else => (3.6, 3.0)
+  }
+
+  match @village.scene {
+    :haggle(_) => haggling
+    :swap(_) => swapping
+    :dawn(_) | :supper(_) => 2.5
+    :party => 6.0
+    else => 3.6
+  }
+}
+
+test "a long gap between frames doesn't skip a scene" {
+  var show = Show(1)
+  show.advance(2.0)
+  expect show.village.scene is :dawn(_) and show.progress() == 0.8
+  show.advance(600.0)
+  expect show.village.scene is :haggle(_) and show.progress() == 0.0
+}

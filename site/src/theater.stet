@@ -1,0 +1,46 @@
+// The page's state: the show that's playing, and how fast.
+import ./rules/calendar { Day, Feast, next_day_of }
+import ./stage/show { Show }
+
+pub table Pace | label: Str | factor: F64 {
+  stroll       | "1x"       | 1.0
+  trot         | "2x"       | 2.0
+  gallop       | "5x"       | 5.0
+}
+
+// Everyone's first visit is to this village, whose first day is a good one for Pip.
+const first_seed = 4
+const hurrying_factor = 24.0
+
+pub var show = Show(first_seed)
+pub var pace = Pace.stroll
+pub var is_paused = Window.matches_media("(prefers-reduced-motion: reduce)")
+pub var hurrying_to: Day? = none
+
+pub fn tick(seconds: F64) {
+  if @is_paused { return }
+  @show.advance(seconds * if @hurrying_to is none { @pace.factor } else { hurrying_factor })
+  if @hurrying_to == @show.village.homes.day { @hurrying_to = none }
+}
+
+pub fn toggle_pause() {
+  @is_paused = not @is_paused
+  @hurrying_to = none
+}
+
+pub fn set_pace(chosen: Pace) {
+  @pace = chosen
+  @is_paused = false
+  @hurrying_to = none
+}
+
+// The days in between are played very fast, and not skipped, since every swap has to be on screen.
+pub fn hurry_to(feast: Feast) {
+  if feast == @show.village.feast() {
+    @hurrying_to = none
+    return
+  }
+
+  @hurrying_to = next_day_of(feast, @show.village.homes.day)
+  @is_paused = false
+}

@@ -1,0 +1,41 @@
+// The year's eight days, and the buttons that set the pace.
+import icons { Icon }
+import ../rules/calendar { Feast, feast_on, year_of }
+import ../theater { Pace }
+
+pub view Calendar() {
+  live today = theater.show.village.homes.day
+
+  <nav class="calendar" aria-label="The year">
+    <strong>"Year {year_of(@today)}"</strong>
+    for feast in Feast.all {
+      is_today = feast == feast_on(@today)
+      <button
+        class="plain day in-{feast.season.name}"
+        class.awaited={theater.hurrying_to is some(day) and feast_on(day) == feast}
+        aria-current={if is_today { "date" }}
+        data-tip={if is_today { "Today" } else { "Hurry to this day" }}
+        on.click={theater.hurry_to(feast)}
+      >
+        {feast.title}
+      </button>
+    }
+  </nav>
+}
+
+pub view Pacing() {
+  <div class="pacing" role="group" aria-label="Pace">
+    <button
+      aria-label={if theater.is_paused { "Play" } else { "Pause" }}
+      class.waiting={theater.is_paused}
+      on.click={theater.toggle_pause()}
+    >
+      <Icon name={if theater.is_paused { icons.play } else { icons.pause }}/>
+    </button>
+    for pace in Pace.all {
+      <button aria-pressed={pace == theater.pace} on.click={theater.set_pace(pace)}>
+        {pace.label}
+      </button>
+    }
+  </div>
+}
