@@ -13,7 +13,7 @@
   font-synthesis: none;
 }
 
-body { background: #f6eedb; color: var(--ink) }
+html, body { background: #f6eedb; color: var(--ink) }
 h1, h2, h3, p { margin: 0; letter-spacing: 0 }
 
 button:not(.plain) {
@@ -29,6 +29,8 @@ button:not(.plain) {
 
 /* The village is as large as it can be with its caption still in the window. */
 main {
+  background: none;
+  color: var(--ink);
   display: grid;
   grid-template-columns: minmax(0, max(640px, (100dvh - 164px) * 1200 / 760)) minmax(290px, 350px);
   justify-content: center;
@@ -79,6 +81,19 @@ h1 {
   &:hover, &.awaited { border: 2.5px dashed var(--ink) }
   &[aria-current] { border: 2.5px solid var(--ink); rotate: -2deg }
 }
+
+.picture {
+  position: relative;
+  box-sizing: content-box;
+  container-type: size;
+  aspect-ratio: 1200 / 760;
+  border: 4px solid var(--ink);
+  border-radius: var(--wonky);
+  overflow: hidden;
+}
+
+.paper { position: relative; width: 100cqw }
+.paper canvas { display: block; width: 100%; height: auto; aspect-ratio: 1200 / 760 }
 
 .narration { display: flex; align-items: center; gap: 12px }
 

@@ -1,24 +1,10 @@
 // Three Eggs to the Favor: a village that trades in buttons, eggs and favors.
-import browser
 import widgets/tooltips
-import ./lettering/nib
 import ./theater
 import ./views/controls { Calendar, Pacing }
+import ./views/picture { Picture }
 import ./views/rates { Rates }
 import ./words/narrator
-
-task load_handwriting {
-  document.fonts.add(await FontFace("Felt", nib.font_file()).load())
-}
-
-task play {
-  var last_frame = await Window.next_frame()
-  loop {
-    now = await Window.next_frame()
-    theater.tick(min(now - last_frame, 250.0) / 1000.0)
-    last_frame = now
-  }
-}
 
 view Page() {
   <main class="light">
@@ -27,6 +13,7 @@ view Page() {
       <Calendar/>
     </header>
     <div class="stage">
+      <Picture/>
       <div class="narration">
         <p class="caption">{narrator.caption(theater.show.village)}</p>
         <Pacing/>

@@ -1,5 +1,5 @@
 // Steps that the page tests share.
-import test_tabs { BrowserTab, becomes_true, css, open_blank_tab }
+import test_tabs { BrowserTab, TestColor, becomes_true, css, open_blank_tab }
 
 pub fn visit() -> BrowserTab {
   tab = open_blank_tab()
@@ -18,4 +18,10 @@ pub fn watch_until(tab: BrowserTab, words: Str) {
   tab.click("5x")
   expect becomes_true(90s, () => caption(tab).contains(words))
   tab.click("Pause")
+}
+
+// The color of the village's canvas, at a point of the plan.
+pub fn ink_at(tab: BrowserTab, x: F64, y: F64) -> TestColor {
+  scale = tab.bounding_box(css("#village")).width / 1200.0
+  tab.color_at(css("#village"), x * scale, y * scale)
 }

@@ -1,7 +1,7 @@
 // How amounts, rates and dates are put into words.
 import ../rules/calendar { Day, feast_on, year_of }
 import ../rules/money { Good, Lot, Pair, Price }
-import ../rules/triangle { Rates }
+import ../rules/triangle { Opening, Rates }
 
 pub fn amount(count: Int, good: Good) -> Text { count.with_noun(good.name, "{good.name}s") }
 
@@ -41,6 +41,12 @@ pub fn rate(pair: Pair, price: Price?) -> Text {
 
 pub fn date(day: Day) -> Text { "{feast_on(day).title}, year {year_of(day)}" }
 
+// A profit that would round to nothing is still a profit.
+pub fn percent_gain(opening: Opening) -> Text {
+  percent = 100.0 * F64(opening.back - opening.stake) / F64(opening.stake)
+  "+{percent.to_fixed(if percent < 1.0 { 2 } else { 0 })}%"
+}
+
 pub fn verdict(rates: Rates?) -> Text {
   known = rates else return "There's no triangle until all three swaps have been seen."
   opening = known.opening()?.in_lowest_terms() else return "Shut. A round trip breaks even."
@@ -53,4 +59,5 @@ expect rate(:egg_in_buttons, Price { wares: 4, coins: 10 }) == "2½ buttons to t
 expect rate(:egg_in_buttons, Price { wares: 3, coins: 2 }) == "⅔ button to the egg"
 expect rate(:favor_in_buttons, none) == "? buttons to the favor"
 expect figure(Price { wares: 5, coins: 13 }) == "2 3/5"
+expect percent_gain(Opening { way: :eggs_first, stake: 3, back: 5 }) == "+67%"
 expect date(12) == "Harvest, year 2"

@@ -1,0 +1,138 @@
+// The triangle of rates, in the middle of the square.
+import ./coinage { emblem }
+import ./inks { black, blue, gray, green, magenta, orange, paper, red, white, yellow }
+import ./marker { Marker }
+import ../point { Point }
+import ../rules/board { Board }
+import ../rules/money { Good, Pair, Price }
+import ../rules/triangle { Opening }
+import ../stage/jaws { egg_corner, favor_corner }
+import ../words/amounts
+
+pub table ink_of(pair: Pair) -> Literal {
+  :egg_in_buttons   => "#ff9330"
+  :favor_in_eggs    => "#ff8fbf"
+  :favor_in_buttons => "#22b8b0"
+}
+
+// The jaws jump, and don't glide, so that no frame shows them shut while a round trip would pay.
+pub fn triangle(marker: Marker, board: Board, just_swapped: Pair?, clock: F64) {
+  rates = board.rates()
+  opening = rates?.opening()
+  (left, right) = jaws.tips(rates?.gape() else 0)
+  if rates is not none { mouth(marker, left, right, opening) }
+  for pair in Pair.all {
+    (from, to) = ends(pair, left, right)
+    if board.rate(pair) is none {
+      dotted(marker, from, to)
+    } else {
+      side(marker, from, to, ink_of(pair))
+    }
+
+    if opening is some(open) {
+      if open.way == :eggs_first {
+        arrows(marker, from, to, clock)
+      } else {
+        arrows(marker, to, from, clock)
+      }
+    }
+
+    marker.at(jaws.label(pair), () => placard(marker, pair, board.rate(pair), just_swapped == pair))
+  }
+
+  corners(marker, left, right, opening)
+}
+
+// Each side's ends, in the order that they're passed by someone who buys eggs first.
+fn ends(pair: Pair, left: Point, right: Point) -> (Point, Point) {
+  match pair {
+    :egg_in_buttons => (left, egg_corner)
+    :favor_in_eggs => (egg_corner, favor_corner)
+    :favor_in_buttons => (favor_corner, right)
+  }
+}
+
+fn mouth(marker: Marker, left: Point, right: Point, opening: Opening?) {
+  outline = [left, egg_corner, favor_corner, right].map(corner => (corner.x, corner.y))
+  open = opening else {
+    marker.polygon(outline, "#dcf5c4", width: 0)
+    marker.write("all square", 600, 512, 24, ink: "#1d7a37")
+    return
+  }
+
+  marker.polygon(outline, "#ffd6d0", width: 0)
+  teeth(marker, egg_corner, left, 1.0)
+  teeth(marker, favor_corner, right, -1.0)
+  marker.write(amounts.percent_gain(open), 600, 492, 34, ink: "#c92318")
+  marker.write("a lap", 600, 523, 20, ink: "#c92318")
+}
+
+fn teeth(marker: Marker, hinge: Point, tip: Point, inside: F64) {
+  for tooth in 0..4 {
+    root = hinge.toward(tip, 0.44 + F64(tooth) * 0.11)
+    marker.at(
+      root,
+      () => marker.polygon([(-12, 0), (0, 25.0 * inside), (12, 0)], white, width: 3),
+      turn: hinge.angle_to(tip),
+    )
+  }
+}
+
+fn side(marker: Marker, from: Point, to: Point, ink: Str) {
+  marker.line([(from.x, from.y), (to.x, to.y)], width: 20)
+  marker.line([(from.x, from.y), (to.x, to.y)], ink: ink, width: 13)
+}
+
+fn dotted(marker: Marker, from: Point, to: Point) {
+  for step in 1..12 {
+    spot = from.toward(to, F64(step) / 12.0)
+    marker.dot(spot.x, spot.y, 3, ink: gray)
+  }
+}
+
+fn arrows(marker: Marker, from: Point, to: Point, clock: F64) {
+  for arrow in 0..5 {
+    spot = from.toward(to, (F64(arrow) + clock.floor_mod(1.0)) / 5.0)
+    marker.at(
+      spot,
+      () => marker.line([(-3, -4), (3, 0), (-3, 4)], width: 3),
+      turn: from.angle_to(to),
+    )
+  }
+}
+
+fn corners(marker: Marker, left: Point, right: Point, opening: Opening?) {
+  marker.at(egg_corner, () => emblem(marker, :egg), size: 2)
+  marker.oval(favor_corner.x, favor_corner.y, 27, 25, paper, width: 4)
+  marker.at(favor_corner, () => emblem(marker, :favor), size: 1.35)
+  open = opening?.in_lowest_terms() else {
+    marker.at(left, () => emblem(marker, :button), size: 2)
+    return
+  }
+
+  // The buttons sit on the outsides of the jaws, so that they can't hide a narrow gap.
+  (put_in, taken_out) = ("{open.stake} in", "{open.back} out")
+  for (tip, outward, is_start) in [
+    (left, -1.0, open.way == :eggs_first),
+    (right, 1.0, open.way == :favor_first),
+  ] {
+    marker.at(tip.moved(outward * 16.0, -4), () => emblem(marker, :button), size: 1.6)
+    marker.write(
+      if is_start { put_in } else { taken_out },
+      tip.x + outward * 72.0,
+      tip.y,
+      24,
+      has_halo: true,
+    )
+  }
+}
+
+// A rate, written on a card that's about 140 across and 66 down.
+pub fn placard(marker: Marker, pair: Pair, price: Price?, is_fresh: Bool) {
+  marker.box(-71, -32, 71, 33, if is_fresh { yellow } else { paper })
+  marker.line([(-64, 29), (64, 29)], ink: ink_of(pair), width: 5)
+  figure = price.map(known => amounts.figure(known)) else "?"
+  marker.write(figure, -14, -11, 34)
+  marker.at(Point(marker.measure(figure, 34) / 2.0 + 4.0, -11), () => emblem(marker, pair.coin))
+  marker.write(amounts.units(pair, price), 0, 15, 14.5)
+}

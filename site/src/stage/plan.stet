@@ -1,0 +1,62 @@
+// Where everything stands. The houses make a ring round the square.
+import math { pi, tau }
+import ../point { Point, mix }
+import ../rules/people { Villager }
+
+pub const width = 1200.0
+pub const height = 760.0
+pub const square = Point(600, 468)
+pub const ring_width = 350.0
+pub const ring_height = 218.0
+
+// The middle of the foot of each house's front wall.
+pub table house(who: Villager) -> Point {
+  :hattie => Point(190, 250)
+  :bram   => Point(420, 178)
+  :odile  => Point(780, 178)
+  :mungo  => Point(1010, 250)
+  :wren   => Point(1078, 480)
+  :gran   => Point(985, 708)
+  :alder  => Point(215, 708)
+  :pip    => Point(122, 480)
+}
+
+pub table doorstep(who: Villager) -> Point {
+  :hattie => Point(295, 322)
+  :bram   => Point(490, 262)
+  :odile  => Point(710, 262)
+  :mungo  => Point(905, 322)
+  :wren   => Point(975, 525)
+  :gran   => Point(865, 700)
+  :alder  => Point(335, 700)
+  :pip    => Point(225, 525)
+}
+
+// 1 where the square is to the right, and -1 where it's to the left.
+pub fn inward(point: Point) -> F64 {
+  if point.x < square.x { 1.0 } else { -1.0 }
+}
+
+// A reach of 1 is on the lane that runs round the square.
+pub fn on_ring(angle: F64, reach: F64 = 1.0) -> Point {
+  square.moved(angle.cos() * ring_width * reach, angle.sin() * ring_height * reach)
+}
+
+pub fn bearing(point: Point) -> F64 {
+  ((point.y - square.y) / ring_height).atan2((point.x - square.x) / ring_width)
+}
+
+fn reach_of(point: Point) -> F64 {
+  ((point.y - square.y) / ring_height).hypot((point.x - square.x) / ring_width)
+}
+
+// Part of the way from one point to another, going the short way round the square.
+pub fn round_the_square(from: Point, to: Point, part: F64) -> Point {
+  turn = (bearing(to) - bearing(from) + pi).floor_mod(tau) - pi
+  on_ring(bearing(from) + turn * part, reach: mix(reach_of(from), reach_of(to), part))
+}
+
+test "a walk ends at its door, and never crosses the triangle" (from: Villager, to: Villager) {
+  expect round_the_square(doorstep(from), doorstep(to), 1.0).distance_to(doorstep(to)) < 0.001
+  expect round_the_square(doorstep(from), doorstep(to), 0.5).distance_to(square) > 200.0
+}
