@@ -1,16 +1,31 @@
 // One frame of the village: everything that moves, from the back to the front.
+import ./business
+import ./folk { Outfit }
 import ./marker { Marker }
 import ./square
+import ../rules/people { Villager }
+import ../rules/pip
+import ../rules/village { Village }
+import ../stage/cast
 import ../stage/show { Show }
 
 pub fn draw(steady: Marker, show: Show) {
   marker = Marker { ..steady, tremor: (show.clock * 4.0).floor().floor_mod(3.0) }
   village = show.village
-  just_swapped = if village.scene is :swap(number) {
-    village.board.swaps[number].deal.pair
-  } else {
-    none
+  actors = cast.actors(show)
+  just_swapped = if village.scene is :swap(_) { village.deal_on_stage()?.pair } else { none }
+  square.triangle(marker, village.board, just_swapped, show.clock)
+  for actor in actors {
+    folk.person(marker, actor, outfit(village, actor.who), show.clock)
   }
 
-  square.triangle(marker, village.board, just_swapped, show.clock)
+  business.draw(marker, show, actors)
+}
+
+fn outfit(village: Village, who: Villager) -> Outfit {
+  Outfit {
+    coat_buttons: village.homes.goods.buttons.ids_at(:coat(who)),
+    has_scarf: village.feast().is_cold,
+    winnings: if who == :pip { pip.profit(village.board) } else { 0 },
+  }
 }

@@ -127,9 +127,9 @@ fn corners(marker: Marker, left: Point, right: Point, opening: Opening?) {
   }
 }
 
-// A rate, written on a card that's about 140 across and 66 down.
+// A rate, written on a card that's about 150 across and 66 down.
 pub fn placard(marker: Marker, pair: Pair, price: Price?, is_fresh: Bool) {
-  marker.box(-71, -32, 71, 33, if is_fresh { yellow } else { paper })
+  marker.box(-76, -32, 76, 33, if is_fresh { yellow } else { paper })
   marker.line([(-64, 29), (64, 29)], ink: ink_of(pair), width: 5)
   figure = price.map(known => amounts.figure(known)) else "?"
   marker.write(figure, -14, -11, 34)

@@ -51,6 +51,16 @@ pub fn Buttons.ids_at(self, place: Place) -> List<ButtonId> {
   ids
 }
 
+// The buttons that were paid in one of the board's swaps.
+pub fn Buttons.swapped_in(self, swap: Int) -> List<ButtonId> {
+  var ids = List<ButtonId>()
+  for id, button in @all {
+    if button.trail.any(hop => hop.passage == :swapped(swap)) { ids.push(id) }
+  }
+
+  ids
+}
+
 // Sends `count` buttons on the same hop.
 pub fn Buttons.move(edit self, count: Int, hop: Hop) {
   require hop.from != hop.to and 0 <= count <= @count(hop.from)

@@ -21,15 +21,17 @@ pub table house(who: Villager) -> Point {
   :pip    => Point(122, 480)
 }
 
+pub fn door(who: Villager) -> Point { house(who).moved(22, 4) }
+
 pub table doorstep(who: Villager) -> Point {
   :hattie => Point(295, 322)
-  :bram   => Point(490, 262)
-  :odile  => Point(710, 262)
+  :bram   => Point(480, 268)
+  :odile  => Point(720, 268)
   :mungo  => Point(905, 322)
-  :wren   => Point(975, 525)
+  :wren   => Point(985, 560)
   :gran   => Point(865, 700)
   :alder  => Point(335, 700)
-  :pip    => Point(225, 525)
+  :pip    => Point(222, 545)
 }
 
 // 1 where the square is to the right, and -1 where it's to the left.
@@ -46,7 +48,7 @@ pub fn bearing(point: Point) -> F64 {
   ((point.y - square.y) / ring_height).atan2((point.x - square.x) / ring_width)
 }
 
-fn reach_of(point: Point) -> F64 {
+pub fn reach_of(point: Point) -> F64 {
   ((point.y - square.y) / ring_height).hypot((point.x - square.x) / ring_width)
 }
 

@@ -1,15 +1,24 @@
 // The village's scenes, played against a clock.
+import ./cast
+import ./plan
+import ../point { Point }
+import ../rules/people { Villager }
 import ../rules/village { Village }
 
 pub type Show {
   pub readonly village: Village,
+
+  // Where each villager was when this scene began.
+  pub readonly starts: List<Point>,
 
   // Seconds since this scene began, and since the show did.
   pub readonly elapsed: F64 = 0.0,
   pub readonly clock: F64 = 0.0,
 }
 
-pub fn Show.new(seed: Int) -> Show { Show { village: Village(seed) } }
+pub fn Show.new(seed: Int) -> Show {
+  Show { village: Village(seed), starts: Villager.all.map(who => plan.door(who)) }
+}
 
 // However much time has passed, this goes on by one scene at most. The page draws after each call,
 // so no swap can slip by between two frames.
@@ -23,6 +32,7 @@ pub fn Show.advance(edit self, seconds: F64) {
   @elapsed += seconds
   if @elapsed < @length() { return }
   @elapsed = 0.0
+  @starts = Villager.all.map(who => cast.mark(@village, who))
   @village.step()
 }
 

@@ -1,0 +1,90 @@
+// The scene's own business: what's said, and what changes hands.
+import math { pi }
+import ./bubbles { speech }
+import ./coinage
+import ./marker { Marker }
+import ../point { Point, ease }
+import ../rules/buttons { ButtonId }
+import ../rules/deals { Deal }
+import ../rules/money { Lot }
+import ../rules/people { Villager }
+import ../stage/cast { Actor, whereabouts }
+import ../stage/plan
+import ../stage/show { Show }
+import ../words/button_box { look_of }
+import ../words/gossip
+import ../words/narrator
+
+pub fn draw(marker: Marker, show: Show, actors: [Actor]) {
+  match show.village.scene {
+    :news(happening) => say(marker, actors, happening.who, gossip.lines(happening.incident).0)
+    :haggle(deal) => haggling(marker, show, actors, deal)
+    :swap(number) => swapping(marker, show, actors, number)
+    :no_takers(happening) => say(marker, actors, happening.who, "Anybody?")
+    :pip_notices => say(marker, actors, :pip, "Hang on…")
+    :pip_rests(profit) =>
+      say(marker, actors, :pip, if profit > 0 { "{profit} for me!" } else { "Bother." })
+    :yank(favors) => say(marker, actors, favors[0].holder, "Up you get!")
+    else => {}
+  }
+}
+
+fn say(marker: Marker, actors: [Actor], who: Villager, words: Str) {
+  mouth = whereabouts(actors, who).moved(0, if who == :pip { -88.0 } else { -112.0 })
+  speech(marker, words, mouth, plan.width)
+}
+
+fn haggling(marker: Marker, show: Show, actors: [Actor], deal: Deal) {
+  if deal.visitor == :pip { return }
+  (offer, answer) = narrator.banter(deal, show.village.board.rate(deal.pair))
+  if show.progress() > 0.68 {
+    say(marker, actors, deal.host, answer)
+  } else if show.progress() < cast.travel_share(show.village) and deal.reason is :need(happening) {
+    say(marker, actors, deal.visitor, gossip.lines(happening.incident).1)
+  } else {
+    say(marker, actors, deal.visitor, offer)
+  }
+}
+
+fn swapping(marker: Marker, show: Show, actors: [Actor], number: Int) {
+  village = show.village
+  deal = village.board.swaps[number].deal
+  visitor = whereabouts(actors, deal.visitor).moved(0, -40)
+  host = whereabouts(actors, deal.host).moved(0, -40)
+  buttons = village.homes.goods.buttons.swapped_in(number)
+  toss(marker, deal.given(), buttons, visitor, host, -85, show.progress())
+  toss(marker, deal.got(), buttons, host, visitor, 42, show.progress())
+
+  // Pip doesn't stop to haggle, so her hosts only get their word in as the goods fly.
+  if deal.visitor == :pip and village.board.is_swing(number) {
+    say(
+      marker,
+      actors,
+      deal.host,
+      narrator.banter(deal, village.board.rate_after(deal.pair, number)).1,
+    )
+  }
+}
+
+// Throws a lot from hand to hand, one piece after another. The buttons are the very ones paid.
+pub fn toss(
+  marker: Marker,
+  lot: Lot,
+  buttons: [ButtonId],
+  from: Point,
+  to: Point,
+  arch: F64,
+  progress: F64,
+) {
+  for piece in 0..lot.count {
+    part = progress * 1.7 - 0.7 * (F64(piece) + 0.5) / F64(lot.count)
+    flown = part.clamp(0.0, 1.0)
+    marker.at(from.toward(to, 0.25 + flown * 0.5).moved(0, arch * (flown * pi).sin()), () => {
+      if lot.good == :button {
+        coinage.button(marker, look_of(buttons[piece]))
+      } else {
+        coinage.emblem(marker, lot.good)
+      }
+    })
+  }
+}

@@ -1,0 +1,24 @@
+test "all through every swap, both parties are out of doors and face to face" {
+  var show = Show(each(1, 2))
+  while show.village.homes.day < 9 {
+    show.advance(0.6)
+    :swap(number) = show.village.scene else continue
+    deal = show.village.board.swaps[number].deal
+    visitor = actor(show, deal.visitor) else panic("the visitor is indoors")
+    host = actor(show, deal.host) else panic("the host is indoors")
+    expect visitor.at.distance_to(host.at) < 110.0
+    expect visitor.facing == (host.at.x - visitor.at.x).sign() and host.facing == -visitor.facing
+  }
+}
+
+test "on harvest night, only a string's two ends are out of bed" {
+  var show = Show(1)
+  while show.village.scene is not :yank(_) { show.advance(10.0) }
+  show.advance(2.0)
+  :yank(favors) = show.village.scene else panic("the scene is over too soon")
+  for who in Villager.all {
+    expect (actor(show, who)?.gait == Gait.dragged) == favors.any(favor => favor.debtor == who)
+    expect (actor(show, who) is none)
+      == favors.all(favor => favor.debtor != who and favor.holder != who)
+  }
+}
