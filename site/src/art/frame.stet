@@ -3,6 +3,7 @@ import ./business
 import ./folk { Outfit }
 import ./marker { Marker }
 import ./square
+import ./yards
 import ../rules/people { Villager }
 import ../rules/pip
 import ../rules/village { Village }
@@ -14,7 +15,10 @@ pub fn draw(steady: Marker, show: Show) {
   village = show.village
   actors = cast.actors(show)
   just_swapped = if village.scene is :swap(_) { village.deal_on_stage()?.pair } else { none }
+  for who in Villager.all { yards.yard(marker, village.homes, who, show.clock) }
+  yards.slack_strings(marker, village.homes.goods.favors.strings, actors)
   square.triangle(marker, village.board, just_swapped, show.clock)
+  if village.scene is :yank(favors) { yards.taut_strings(marker, favors, actors) }
   for actor in actors {
     folk.person(marker, actor, outfit(village, actor.who), show.clock)
   }

@@ -34,6 +34,18 @@ pub table doorstep(who: Villager) -> Point {
   :pip    => Point(222, 545)
 }
 
+// The left end of the patch where each villager's hens scratch.
+pub table hen_run(who: Villager) -> Point {
+  :hattie => Point(60, 318)
+  :bram   => Point(505, 178)
+  :odile  => Point(812, 248)
+  :mungo  => Point(1060, 322)
+  :wren   => Point(1062, 552)
+  :gran   => Point(1062, 660)
+  :alder  => Point(36, 738)
+  :pip    => Point(60, 560)
+}
+
 // 1 where the square is to the right, and -1 where it's to the left.
 pub fn inward(point: Point) -> F64 {
   if point.x < square.x { 1.0 } else { -1.0 }

@@ -1,0 +1,110 @@
+// What everybody owns, where it can be seen: eggs, hens, Pip's jar, and the strings between them.
+import math { pi }
+import ./animals
+import ./coinage
+import ./houses { color_of }
+import ./inks { black, brown, paper, tan }
+import ./marker { Corner, Marker, scatter }
+import ../point { Point }
+import ../rules/buttons { ButtonId }
+import ../rules/favors { Favor }
+import ../rules/homes { Homes }
+import ../rules/people { Villager }
+import ../stage/cast { Actor, whereabouts }
+import ../stage/plan
+import ../words/button_box { look_of }
+
+pub fn yard(marker: Marker, homes: Homes, who: Villager, clock: F64) {
+  house = plan.house(who)
+  marker.at(house.moved(plan.inward(house) * -88.0, -4), () => {
+    if who == :pip {
+      jar(marker, homes.goods.buttons.ids_at(:pocket(who)))
+    } else {
+      basket(marker, homes.basket(who))
+    }
+  })
+
+  marker.at(house.moved(0, 21), () => tally(marker, homes.pocket(who), homes.basket(who)))
+  for perch, hen in homes.hens.filter(hen => hen.keeper == who) {
+    wander = clock * 0.4 + F64(perch * 2 + Int(who))
+    spot = plan.hen_run(who).moved(
+      F64(perch % 3) * 40.0 + wander.sin() * 10.0,
+      F64(perch / 3) * 14.0 + F64(perch % 2) * 8.0,
+    )
+    peck = max((wander * 7.0).sin() - 0.6, 0.0) * 1.6
+    marker.at(
+      spot,
+      size: 0.85,
+      turn: peck,
+      facing: 1.0.copysign(wander.cos()),
+      () => animals.hen(marker, hen.plumage),
+    )
+  }
+}
+
+fn tally(marker: Marker, buttons: Int, eggs: Int) {
+  marker.at(Point(-44, 0), size: 0.75, () => coinage.emblem(marker, :button))
+  marker.write("{buttons}", -19, 0, 19, has_halo: true)
+  marker.at(Point(14, 0), size: 0.75, () => coinage.egg(marker))
+  marker.write("{eggs}", 37, 0, 19, has_halo: true)
+}
+
+pub fn basket(marker: Marker, eggs: Int) {
+  for egg in reverse 0..eggs {
+    (row, column) = (F64(egg / 4), F64(egg % 4))
+    spot = Point(column * 13.0 - 21.0 + F64(egg / 4 % 2) * 4.0, -23.0 - row * 12.0)
+    marker.at(spot, size: 0.7, turn: scatter(egg, 8) - 0.5, () => coinage.egg(marker))
+  }
+
+  marker.polygon([(-29, -19), (29, -19), (21, 2), (-21, 2)], tan)
+  marker.line(
+    [(-20, -14), (-12, -3), (-4, -14), (4, -3), (12, -14), (18, -4)],
+    ink: brown,
+    width: 2.5,
+  )
+}
+
+// The jar holds thirty buttons, and any more heap up over its rim.
+fn jar(marker: Marker, buttons: [ButtonId]) {
+  marker.polygon([(-22, -66), (22, -66), (27, -54), (27, 2), (-27, 2), (-27, -54)], "#e2f6ff")
+  for at, id in buttons {
+    spot = Point(F64(at % 4) * 12.0 - 20.0 + scatter(at, 9) * 4.0, -7.0 - F64(at / 4) * 8.0)
+    marker.at(spot, size: 0.55, () => coinage.button(marker, look_of(id)))
+  }
+}
+
+// Slack strings lie round the edge of the square, each in its debtor's color.
+pub fn slack_strings(marker: Marker, favors: [Favor], actors: [Actor]) {
+  for at, favor in favors {
+    (from, to) = (whereabouts(actors, favor.debtor), whereabouts(actors, favor.holder))
+    path = List.filled_by(15, step => slack_point(from, to, F64(step) / 14.0, at))
+    wool(marker, path.map(point => (point.x, point.y)), favor.debtor)
+    marker.at(path[2], size: 0.65, () => coinage.bow(marker, color_of(favor.debtor)))
+  }
+}
+
+fn slack_point(from: Point, to: Point, part: F64, index: Int) -> Point {
+  slack = (part * pi).sin()
+  on_lane = plan.round_the_square(from, to, part)
+  kink = (part * 19.0 + F64(index) * 2.0).sin() * 7.0
+  on_lane.toward(plan.square, slack * (0.04 + F64(index % 6) * 0.035))
+    .moved(0, slack * (kink + 30.0) - 30.0)
+}
+
+pub fn taut_strings(marker: Marker, favors: [Favor], actors: [Actor]) {
+  for at, favor in favors {
+    (from, to) = (whereabouts(actors, favor.debtor), whereabouts(actors, favor.holder))
+    wool(marker, [(from.x, from.y - 22.0), (to.x, to.y - 30.0 - F64(at) * 5.0)], favor.debtor)
+  }
+}
+
+fn wool(marker: Marker, path: [Corner], debtor: Villager) {
+  marker.curve(path, width: 5.5)
+  marker.curve(path, ink: color_of(debtor), width: 3.2)
+}
+
+test "a string starts and ends at somebody's waist" (debtor: Villager, holder: Villager) {
+  (from, to) = (plan.doorstep(debtor), plan.doorstep(holder))
+  expect slack_point(from, to, 0.0, 3).distance_to(from.moved(0, -30)) < 0.001
+  expect slack_point(from, to, 1.0, 3).distance_to(to.moved(0, -30)) < 0.001
+}
