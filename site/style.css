@@ -120,3 +120,6 @@ h1 {
   .narration { flex-direction: column; gap: 8px }
   .caption { align-self: stretch; flex: none; min-height: 80px; font-size: 17px }
 }
+
+/* The zoom buttons go up in the sky, where they hide nobody's hens. */
+.picture :has(> [aria-label="Zoom in"]) { inset: 6px 6px auto auto }

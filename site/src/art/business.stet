@@ -3,6 +3,7 @@ import math { pi }
 import ./bubbles { speech }
 import ./coinage
 import ./marker { Marker }
+import ./props
 import ../point { Point, ease }
 import ../rules/buttons { ButtonId }
 import ../rules/deals { Deal }
@@ -14,10 +15,14 @@ import ../stage/show { Show }
 import ../words/button_box { look_of }
 import ../words/gossip
 import ../words/narrator
+import ../rules/happenings { Happening }
 
 pub fn draw(marker: Marker, show: Show, actors: [Actor]) {
   match show.village.scene {
-    :news(happening) => say(marker, actors, happening.who, gossip.lines(happening.incident).0)
+    :news(happening) => {
+      prop(marker, actors, happening, show.clock)
+      say(marker, actors, happening.who, gossip.lines(happening.incident).0)
+    }
     :haggle(deal) => haggling(marker, show, actors, deal)
     :swap(number) => swapping(marker, show, actors, number)
     :no_takers(happening) => say(marker, actors, happening.who, "Anybody?")
@@ -27,6 +32,11 @@ pub fn draw(marker: Marker, show: Show, actors: [Actor]) {
     :yank(favors) => say(marker, actors, favors[0].holder, "Up you get!")
     else => {}
   }
+}
+
+fn prop(marker: Marker, actors: [Actor], happening: Happening, clock: F64) {
+  feet = whereabouts(actors, happening.who)
+  marker.at(feet, facing: plan.inward(feet), () => props.draw(marker, happening, clock))
 }
 
 fn say(marker: Marker, actors: [Actor], who: Villager, words: Str) {
@@ -77,7 +87,7 @@ pub fn toss(
   progress: F64,
 ) {
   for piece in 0..lot.count {
-    part = progress * 1.7 - 0.7 * (F64(piece) + 0.5) / F64(lot.count)
+    part = progress * 2.4 - 1.4 * (F64(piece) + 0.5) / F64(lot.count)
     flown = part.clamp(0.0, 1.0)
     marker.at(from.toward(to, 0.25 + flown * 0.5).moved(0, arch * (flown * pi).sin()), () => {
       if lot.good == :button {

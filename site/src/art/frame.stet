@@ -3,6 +3,7 @@ import ./business
 import ./folk { Outfit }
 import ./marker { Marker }
 import ./square
+import ./weather
 import ./yards
 import ../rules/people { Villager }
 import ../rules/pip
@@ -15,14 +16,20 @@ pub fn draw(steady: Marker, show: Show) {
   village = show.village
   actors = cast.actors(show)
   just_swapped = if village.scene is :swap(_) { village.deal_on_stage()?.pair } else { none }
-  for who in Villager.all { yards.yard(marker, village.homes, who, show.clock) }
+
+  weather.sky(marker, show)
   yards.slack_strings(marker, village.homes.goods.favors.strings, actors)
+  for who in Villager.all { yards.yard(marker, village.homes, who, show.clock) }
   square.triangle(marker, village.board, just_swapped, show.clock)
+  weather.night(marker, show)
+
   if village.scene is :yank(favors) { yards.taut_strings(marker, favors, actors) }
   for actor in actors {
     folk.person(marker, actor, outfit(village, actor.who), show.clock)
+    if actor.gait == :dancing and village.feast() == :lanterns { weather.lantern(marker, actor) }
   }
 
+  weather.falling_things(marker, show)
   business.draw(marker, show, actors)
 }
 

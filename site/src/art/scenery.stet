@@ -5,6 +5,7 @@ import ./inks {
   blue, brown, green, lime, orange, paper, pink, purple, red, sky, tan, white, yellow,
 }
 import ./marker { Marker, scatter }
+import ./props
 import ../point { Point }
 import ../rules/calendar { Day, Season, feast_on, is_hard_winter }
 import ../rules/people { Villager }
@@ -50,6 +51,11 @@ pub fn backdrop(marker: Marker, day: Day) {
   cobbles(marker, if feast.season == :winter { "#f3f1f2" } else { "#fbe6b8" })
   for spot in trees { marker.at(spot, () => tree(marker, feast.season)) }
   if feast is :wedding | :lanterns | :harvest { bunting(marker) }
+  if feast == :wedding {
+    marker.at(Point(570, 748), () => props.scarecrow(marker, true))
+    marker.at(Point(632, 748), () => props.scarecrow(marker, false))
+  }
+
   for who in Villager.all {
     marker.at(plan.house(who), () => house(marker, who, feast.season == :winter))
   }

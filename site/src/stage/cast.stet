@@ -67,8 +67,11 @@ fn actor(show: Show, who: Villager) -> Actor? {
     return Actor { who, at, facing, mood, gait: :walking }
   }
 
-  is_visiting = village.deal_on_stage()?.visitor == who
-  Actor { who, at, facing: if is_visiting { -inward(at) } else { inward(at) }, mood }
+  if village.deal_on_stage() is some(deal) and deal.visitor == who {
+    return Actor { who, at, facing: -inward(doorstep(deal.host)), mood }
+  }
+
+  Actor { who, at, facing: inward(at), mood }
 }
 
 fn mood_of(village: Village, who: Villager) -> Mood {

@@ -15,18 +15,18 @@ pub table house(who: Villager) -> Point {
   :bram   => Point(420, 178)
   :odile  => Point(780, 178)
   :mungo  => Point(1010, 250)
-  :wren   => Point(1078, 480)
+  :wren   => Point(1074, 480)
   :gran   => Point(985, 708)
   :alder  => Point(215, 708)
-  :pip    => Point(122, 480)
+  :pip    => Point(128, 480)
 }
 
 pub fn door(who: Villager) -> Point { house(who).moved(22, 4) }
 
 pub table doorstep(who: Villager) -> Point {
   :hattie => Point(295, 322)
-  :bram   => Point(480, 268)
-  :odile  => Point(720, 268)
+  :bram   => Point(503, 272)
+  :odile  => Point(697, 272)
   :mungo  => Point(905, 322)
   :wren   => Point(985, 560)
   :gran   => Point(865, 700)
@@ -41,7 +41,7 @@ pub table hen_run(who: Villager) -> Point {
   :odile  => Point(812, 248)
   :mungo  => Point(1060, 322)
   :wren   => Point(1062, 552)
-  :gran   => Point(1062, 660)
+  :gran   => Point(1078, 742)
   :alder  => Point(36, 738)
   :pip    => Point(60, 560)
 }

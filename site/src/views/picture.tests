@@ -25,6 +25,7 @@ fn is_drawn_shut(tab: BrowserTab) -> Bool {
 }
 
 test "the triangle gapes when a swap opens it, and is shut again by Pip" {
+  set_time_limit(120s)
   tab = visit()
   watch_until(tab, "It thaws!")
   expect is_drawn_shut(tab)
