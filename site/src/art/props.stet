@@ -14,7 +14,7 @@ import ../rules/happenings { Happening }
 pub fn draw(marker: Marker, happening: Happening, clock: F64) {
   (count, wiggle) = (happening.count, (clock * 8.0).sin())
   marker.at(Point(76, 0), () => match happening.incident {
-    :spoiled => stink(marker, count, wiggle)
+    :spoiled | :turning => stink(marker, count, wiggle)
     :hatched => hatchling(marker, wiggle)
     :fox => {
       animals.fox(marker)

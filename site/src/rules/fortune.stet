@@ -34,7 +34,7 @@ pub fn chances(feast: Feast) -> List<Incident> {
 pub fn befall(incident: Incident, edit homes: Homes, edit rng: Rng) -> Happening? {
   anyone = grown_ups[rng.below(grown_ups.size)]
   outcome: Outcome? = match incident {
-    :spoiled => spoil(edit homes)
+    :spoiled | :turning => spoil(edit homes)
     :hatched => hatch(edit homes, edit rng)
     :fox => raid(edit homes)
     :tripped => trip(edit homes, edit rng)
@@ -50,12 +50,11 @@ pub fn befall(incident: Incident, edit homes: Homes, edit rng: Rng) -> Happening
     :lent_hen | :snipped | :shivering => none  // These take a meddler.
   }
 
-  outcome.map(befell => Happening {
-    day: homes.day,
-    who: befell.who,
-    incident,
-    count: befell.count,
-  })
+  Outcome { who, count } = try outcome
+
+  // A bad egg sends most people shopping, but makes someone with a full basket sell the rest.
+  is_warning = incident == :spoiled and homes.basket(who) >= 4
+  Happening { day: homes.day, who, incident: if is_warning { :turning } else { incident }, count }
 }
 
 // Whoever has most of something, so long as that's at least `least`.

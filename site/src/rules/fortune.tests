@@ -22,6 +22,13 @@ test "only stale eggs spoil" {
   expect homes.goods.eggs.spoiled == 14 and homes.goods.eggs.fresh.all(egg => egg.laid_on == 2)
 }
 
+test "bad eggs make a buyer of someone with none left, and a seller of someone with plenty" {
+  var bare = Homes { ..Homes(), day: 2 }, stocked = Homes { ..Homes(), day: 2 }
+  _ = stocked.gather_eggs()
+  expect strike(:spoiled, edit bare)?.incident == Incident.spoiled
+  expect strike(:spoiled, edit stocked)?.incident == Incident.turning
+}
+
 test "an egg that hatches becomes a chick" {
   var homes = Homes()
   news = strike(:hatched, edit homes) else panic("nothing hatched")

@@ -66,7 +66,7 @@ fn opener(visitor: Villager, host: Villager, pair: Pair, is_buying: Bool = true)
 
 fn plan_day(feast: Feast) -> List<Cue> {
   news = Cue.incident(headline(feast))
-  market: List<Cue> = [:chance, :incident(:spoiled), :pip(none)]
+  market: List<Cue> = [:incident(:spoiled), :chance, :pip(none)]
   match feast {
     :wedding => [news] + market + [:party, :supper, :dawn]
     :harvest => [news] + market + [:supper, :yank, :dawn]

@@ -92,7 +92,7 @@ fn mood_of(village: Village, who: Villager) -> Mood {
 pub table reaction(incident: Incident) -> Mood {
   :thaw or :wager or :gift or :lent_hen => :glad
   :idle                                 => :calm
-  :spoiled or :frost or :leak or :heat or :shivering or :tangled => :worried
+  :spoiled or :turning or :frost or :leak or :heat or :shivering or :tangled => :worried
   else                                  => :shocked
 }
 

@@ -14,6 +14,7 @@ pub fn news(happening: Happening) -> Text {
     :tripped => "{name} trips over a favor, and breaks {eggs}."
     :cake => "{name} has promised to bake the wedding cake."
     :sniffles => "{name} has the sniffles, and only eggnog will do."
+    :turning => "{name} has kept too many eggs too long, and has to throw out {happening.count}."
     :glut => "{name}'s basket is overflowing, with {eggs} in it."
     :heat => "It's scorching, and {name} has {eggs} that won't keep."
     :lent_hen => "You lend {name} a hen, who lays {eggs} on the spot."
@@ -41,6 +42,7 @@ pub table lines(incident: Incident) -> (Str, Str) {
   :tripped   => ("Whoops!", "I need eggs with the insides in.")
   :cake      => ("Five tiers?!", "I need eggs, at any price.")
   :sniffles  => ("Achoo!", "I deed sub eggs.")
+  :turning   => ("What a pong!", "I must sell the rest before they turn.")
   :glut      => ("Not another one!", "These eggs have got to go.")
   :heat      => ("They're cooking!", "Eggs! Cheap eggs! Quickly!")
   :lent_hen  => ("For me?", "I'd better sell some eggs.")
