@@ -16,7 +16,7 @@ const days_to_grow_or_go_home = 2
 pub const summer_coat = 2
 
 // What Pip keeps for next year's trading, when she gives the rest away.
-const pips_float = 20
+const pips_float = 14
 
 // The story starts as a winter ends, so the coats are still buttoned up.
 pub fn Homes.new() -> Homes {

@@ -14,7 +14,8 @@ test "a chick lays once she has had two nights to grow" {
 
 test "Pip's winnings go to the emptiest pockets" {
   var homes = Homes()
-  homes.move_buttons(12, :pocket(:wren), :pocket(:pip), :wager)
+  homes.move_buttons(4, :pocket(:pip), :pocket(:hattie), :wager)
+  homes.move_buttons(10, :pocket(:wren), :pocket(:pip), :wager)
   expect homes.share_out_winnings() == 10
-  expect homes.pocket(:pip) == 20 and homes.pocket(:wren) == 10
+  expect homes.pocket(:pip) == 14 and homes.pocket(:wren) == 12
 }

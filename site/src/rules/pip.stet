@@ -8,6 +8,11 @@ import ./money { Pair }
 import ./people { Villager, grown_ups }
 import ./triangle { Way }
 
+// Whether a lap would make enough to drop everything for.
+pub fn is_tempted(board: Board) -> Bool {
+  board.rates() is some(rates) and best_lap(rates) is some(lap) and lap.back - lap.stake >= 2
+}
+
 // Her first lap, if the triangle is open.
 pub fn notice_gap(board: Board) -> Trip? {
   way = (try board.rates()?.opening()).way

@@ -32,6 +32,7 @@ type Cue =
   | errand(Happening)
   | haggle(Deal)
   | settle(Deal)
+  | glance
   | pip(Trip?)
   | party
   | supper
@@ -43,6 +44,9 @@ pub type Village {
   pub readonly scene: Scene,
   agenda: List<Cue>,
   rng: Rng,
+
+  // The last few chance incidents, which would be dull to see again so soon.
+  lately: List<Incident> = [],
 }
 
 // The board starts blank, so the first morning opens with one swap of each pair.
@@ -126,6 +130,7 @@ fn Village.play(edit self, cue: Cue) -> Scene? {
     :errand(happening) => @run_errand(happening)
     :haggle(deal) => @start_haggling(deal)
     :settle(deal) => @shake_hands(deal)
+    :glance => @glance()
     :pip(trip) => @send_pip(trip)
     :party => Scene.party
     :supper => Scene.supper(@homes.eat_supper())
@@ -141,6 +146,7 @@ fn Village.wake(edit self) -> Scene {
 
 fn Village.suffer(edit self, incident: Incident) -> Scene? {
   happening = try befall(incident, edit @homes, edit @rng)
+  if @agenda.has(:pip(none)) { @agenda.insert(0, :glance) }
   @agenda.insert(0, :errand(happening))
   :news(happening)
 }
@@ -148,10 +154,13 @@ fn Village.suffer(edit self, incident: Incident) -> Scene? {
 fn Village.take_a_chance(edit self) -> Scene? {
   claim result is none or result is some(:news(_))
 
-  var incidents = chances(@feast())
+  var incidents = chances(@feast()).filter(incident => not @lately.has(incident))
   @rng.shuffle(edit incidents)
   for incident in incidents {
-    if @suffer(incident) is some(scene) { return scene }
+    scene = @suffer(incident) else continue
+    @lately.insert(0, incident)
+    @lately.truncate(4)
+    return scene
   }
 
   none
@@ -171,6 +180,13 @@ fn Village.shake_hands(edit self, deal: Deal) -> Scene {
   // allow(slow-guard): The board checks each deal once more, at the moment that it's made.
   @board.settle(edit @homes.goods, deal, @homes.day)
   :swap(@board.swaps.size - 1)
+}
+
+// Pip runs once a day. She leaves a narrow gap until evening, but a wide one can't wait.
+fn Village.glance(edit self) -> Scene? {
+  if not pip.is_tempted(@board) { return none }
+  @agenda.retain(cue => cue is not :pip(_))
+  @send_pip(none)
 }
 
 // `so_far` is the lap that she's about to run, if she's already out. Should somebody else have
