@@ -123,3 +123,49 @@ h1 {
 
 /* The zoom buttons go up in the sky, where they hide nobody's hens. */
 .picture :has(> [aria-label="Zoom in"]) { inset: 6px 6px auto auto }
+
+.hotspot {
+  position: absolute;
+  translate: -50% -50%;
+  min-height: 0;
+  border-radius: var(--wonky);
+  background: none;
+  cursor: pointer;
+
+  &:hover { outline: 3px dashed var(--ink) }
+}
+
+.hint { color: #655c6e; font-size: 14px }
+
+.rates { display: grid; gap: 4px }
+
+.why {
+  display: flex;
+  align-items: baseline;
+  justify-content: space-between;
+  padding: 1px 8px;
+  border-left: 10px solid;
+  border-radius: 6px;
+  font-size: 19px;
+
+  &:hover { background: #fff3b0 }
+  small { color: #c92318; font-size: 15px; text-decoration: underline 2px }
+}
+
+.verdict { min-height: 2.6em; margin-top: 4px; color: #1d7a37; font-size: 16px; line-height: 1.3 }
+.verdict.open { color: #c92318 }
+
+dialog {
+  width: min(1280px, 100vw - 20px);
+  max-width: none;
+  max-height: calc(100dvh - 20px);
+  padding: 16px 20px;
+  border: 4px solid var(--ink);
+  border-radius: var(--wonky);
+  background: var(--paper);
+  color: var(--ink);
+
+  &[open] { display: block }
+  h2 { font-size: 27px; -webkit-text-stroke: 0.5px }
+  .close { position: sticky; top: 0; z-index: 1; float: right; margin-left: 12px }
+}

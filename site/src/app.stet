@@ -1,6 +1,7 @@
 // Three Eggs to the Favor: a village that trades in buttons, eggs and favors.
 import widgets/tooltips
 import ./theater
+import ./views/comic { Comic }
 import ./views/controls { Calendar, Pacing }
 import ./views/picture { Picture }
 import ./views/rates { Rates }
@@ -20,6 +21,7 @@ view Page() {
       </div>
     </div>
     <aside><Rates/></aside>
+    if theater.overlay is some(:comic(pair)) { <Comic pair={pair}/> }
     <tooltips.Tooltips/>
   </main>
 }

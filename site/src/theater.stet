@@ -1,5 +1,6 @@
 // The page's state: the show that's playing, and how fast.
 import ./rules/calendar { Day, Feast, next_day_of }
+import ./rules/money { Pair }
 import ./stage/show { Show }
 
 pub table Pace | label: Str | factor: F64 {
@@ -7,6 +8,9 @@ pub table Pace | label: Str | factor: F64 {
   trot         | "2x"       | 2.0
   gallop       | "5x"       | 5.0
 }
+
+// Something that covers the village. The village waits until it's closed.
+pub type Overlay = comic(Pair)
 
 // Everyone's first visit is to this village, whose first day is a good one for Pip.
 const first_seed = 4
@@ -16,9 +20,14 @@ pub var show = Show(first_seed)
 pub var pace = Pace.stroll
 pub var is_paused = Window.matches_media("(prefers-reduced-motion: reduce)")
 pub var hurrying_to: Day? = none
+pub var overlay: Overlay? = none
+
+pub fn open_overlay(wanted: Overlay) { @overlay = wanted }
+
+pub fn close_overlay() { @overlay = none }
 
 pub fn tick(seconds: F64) {
-  if @is_paused { return }
+  if @is_paused or @overlay is not none { return }
   @show.advance(seconds * if @hurrying_to is none { @pace.factor } else { hurrying_factor })
   if @hurrying_to == @show.village.homes.day { @hurrying_to = none }
 }

@@ -7,19 +7,11 @@ const letter_size = 21.0
 const line_height = 24.0
 const widest_line = 170.0
 
-// The tail's tip is at `mouth`. `lean` shifts the bubble sideways, by that part of its own width,
-// and it's kept inside a drawing that is `room` across.
-pub fn speech(
-  marker: Marker,
-  words: Str,
-  mouth: Point,
-  room: F64,
-  lean: F64 = 0.0,
-  widest: F64 = widest_line,
-) {
+// The tail's tip is at `mouth`, and the bubble is kept inside a drawing that is `room` across.
+pub fn speech(marker: Marker, words: Str, mouth: Point, room: F64, widest: F64 = widest_line) {
   lines = wrap(marker, words, widest)
   half = (lines.map(line => marker.measure(line, letter_size)).max() else 0.0) / 2.0 + 14.0
-  middle = (mouth.x + lean * 2.0 * half).clamp(half + 5.0, room - half - 5.0)
+  middle = mouth.x.clamp(half + 5.0, room - half - 5.0)
   (left, right, bottom) = (middle - half, middle + half, mouth.y - 14.0)
   top = bottom - F64(lines.size) * line_height - 14.0
   root = mouth.x.clamp(left + 22.0, right - 22.0)

@@ -43,6 +43,17 @@ pub fn triangle(marker: Marker, board: Board, just_swapped: Pair?, clock: F64) {
   corners(marker, left, right, opening)
 }
 
+// The three sides with nothing written on them, for a comic strip.
+pub fn bare_triangle(marker: Marker, gape: Int) {
+  (left, right) = jaws.tips(gape)
+  teeth(marker, egg_corner, left, 1.0)
+  teeth(marker, favor_corner, right, -1.0)
+  for pair in Pair.all {
+    (from, to) = ends(pair, left, right)
+    side(marker, from, to, ink_of(pair))
+  }
+}
+
 // Each side's ends, in the order that they're passed by someone who buys eggs first.
 fn ends(pair: Pair, left: Point, right: Point) -> (Point, Point) {
   match pair {

@@ -4,7 +4,12 @@ import extra/zoomable { Zoomable }
 import ../art/easel { Easel }
 import ../art/frame
 import ../lettering/nib
+import ../point { Point }
+import ../rules/money { Pair }
+import ../stage/jaws
+import ../stage/plan
 import ../theater
+import ../words/amounts
 
 // A hidden tab gets no frames, so a long gap between two counts as a short one.
 const longest_frame_ms = 250.0
@@ -21,9 +26,31 @@ pub view Picture() {
           aria-label="Eight houses round a square, with a triangle of rates in the middle"
           on.mount={await play(element)}
         ></canvas>
+        for pair in Pair.all {
+          <Hotspot
+            label="Why so many {amounts.units(pair, none)}?"
+            middle={jaws.label(pair)}
+            size={Point(160, 74)}
+            on.press={theater.open_overlay(:comic(pair))}
+          />
+        }
       </div>
     </Zoomable>
   </div>
+}
+
+// A see-through button over part of the drawing, so that the keyboard can reach it too.
+view Hotspot(label: Str, middle: Point, size: Point, on.press) {
+  <button
+    class="plain hotspot"
+    aria-label={label}
+    data-tip={label}
+    style.left="{middle.x / plan.width * 100.0}%"
+    style.top="{middle.y / plan.height * 100.0}%"
+    style.width="{size.x / plan.width * 100.0}%"
+    style.height="{size.y / plan.height * 100.0}%"
+    on.click={on.press()}
+  ></button>
 }
 
 fn play(canvas: HTMLCanvasElement) {

@@ -1,4 +1,5 @@
 // The three rates in words, and what a round trip would come to.
+import ../art/square { ink_of }
 import ../rules/money { Pair }
 import ../theater
 import ../words/amounts
@@ -6,8 +7,17 @@ import ../words/amounts
 pub view Rates() {
   <section class="sheet rates" aria-label="Rates">
     for pair in Pair.all {
-      <p class="rate">{amounts.rate(pair, theater.show.village.board.rate(pair))}</p>
+      <button
+        class="plain why"
+        style.border-color={ink_of(pair)}
+        on.click={theater.open_overlay(:comic(pair))}
+      >
+        <span class="rate">{amounts.rate(pair, theater.show.village.board.rate(pair))}</span>
+        <small>"Why?"</small>
+      </button>
     }
-    <p class="verdict">{amounts.verdict(theater.show.village.board.rates())}</p>
+    <p class="verdict" class.open={theater.show.village.board.rates()?.opening() is not none}>
+      {amounts.verdict(theater.show.village.board.rates())}
+    </p>
   </section>
 }

@@ -94,8 +94,8 @@ pub fn banter(deal: Deal, chalked: Price?) -> (Text, Text) {
   }
 
   if hoped == deal.price.coins { return (offer, "Fair enough.") }
-  retort = if deal.visitor == :pip {
-    "You again?"
+  retort = if deal.reason is :round_trip(trip) {
+    if trip.lap == 0 { "No fractions!" } else { "You again?" }
   } else if deal.is_buying {
     "In a hurry?"
   } else {

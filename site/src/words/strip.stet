@@ -1,0 +1,78 @@
+// The script of the comic strip that explains a swap. It's all read from the board.
+import ./amounts { figure }
+import ./gossip
+import ./narrator
+import ../rules/board { Board }
+import ../rules/deals { Deal, Trip }
+import ../rules/happenings { Happening }
+import ../rules/money { Pair, Price }
+
+pub type Drawing =
+  | custom
+  | incident(Happening)
+  | wish(Happening)
+  | haggle(deal: Deal, chalked: Price?)
+  | gap(gape: Int)
+  | rate(pair: Pair, before: Price?, after: Price)
+
+pub data Panel { drawing: Drawing, caption: Text }
+
+pub fn title(board: Board, swap: Int) -> Text {
+  deal = board.swaps[swap].deal
+  now = amounts.rate(deal.pair, deal.price)
+  before = board.rate_after(deal.pair, swap) else return "How it came to be {now}"
+  "Why it went from {figure(before)} to {now}"
+}
+
+pub fn panels(board: Board, swap: Int) -> List<Panel> {
+  deal = board.swaps[swap].deal
+  before = board.rate_after(deal.pair, swap)
+  story: List<Panel> = match deal.reason {
+    :custom => [
+      Panel { drawing: :custom, caption: "With nothing chalked up yet, people go by custom." },
+    ]
+    :need(happening) => [incident(happening), wish(happening)]
+    :round_trip(trip) => how_the_gap_opened(board, trip)
+  }
+
+  story + [
+    Panel { drawing: :haggle(deal, before), caption: narrator.handover(deal) },
+    Panel { drawing: :rate(deal.pair, before, deal.price), caption: narrator.effect(board, swap) },
+  ]
+}
+
+fn incident(happening: Happening) -> Panel {
+  Panel { drawing: :incident(happening), caption: gossip.news(happening) }
+}
+
+fn wish(happening: Happening) -> Panel {
+  goods = if happening.incident.good == :favor {
+    "a favor"
+  } else {
+    "{happening.incident.good.name}s"
+  }
+
+  urge = if happening.incident.wants_more { "get" } else { "part with" }
+  Panel {
+    drawing: :wish(happening),
+    caption: "So {happening.who.title} is in a hurry to {urge} {goods}, and it shows.",
+  }
+}
+
+fn how_the_gap_opened(board: Board, trip: Trip) -> List<Panel> {
+  opener = board.swaps[trip.opened_by].deal
+  cause = board.cause_of(trip.opened_by) else panic("a gap is opened by somebody's need")
+  rates = board.rates_after(trip.seen_after) else panic("Pip saw all three rates")
+  gain = amounts.percent_gain(rates.opening() else panic("Pip saw a gap"))
+  [
+    incident(cause),
+    Panel {
+      drawing: :haggle(opener, board.rate_after(opener.pair, trip.opened_by)),
+      caption: "So {narrator.handover(opener)}",
+    },
+    Panel {
+      drawing: :gap(rates.gape()),
+      caption: "Pip finds the triangle gaping at {gain}, and runs from door to door.",
+    },
+  ]
+}
