@@ -1,8 +1,10 @@
 // Three Eggs to the Favor: a village that trades in buttons, eggs and favors.
+import widgets/toasts
 import widgets/tooltips
 import ./theater
 import ./views/comic { Comic }
 import ./views/controls { Calendar, Pacing }
+import ./views/neighbor { Neighbor }
 import ./views/picture { Picture }
 import ./views/rates { Rates }
 import ./words/narrator
@@ -20,8 +22,12 @@ view Page() {
         <Pacing/>
       </div>
     </div>
-    <aside><Rates/></aside>
+    <aside>
+      <Rates/>
+      <Neighbor/>
+    </aside>
     if theater.overlay is some(:comic(pair)) { <Comic pair={pair}/> }
+    <toasts.ToastList/>
     <tooltips.Tooltips/>
   </main>
 }

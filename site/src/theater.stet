@@ -1,6 +1,9 @@
-// The page's state: the show that's playing, and how fast.
+// The page's state: the show that's playing, how fast, and what the visitor is looking at.
 import ./rules/calendar { Day, Feast, next_day_of }
+import ./rules/fortune { Meddle }
+import ./rules/happenings { Happening }
 import ./rules/money { Pair }
+import ./rules/people { Villager }
 import ./stage/show { Show }
 
 pub table Pace | label: Str | factor: F64 {
@@ -21,6 +24,11 @@ pub var pace = Pace.stroll
 pub var is_paused = Window.matches_media("(prefers-reduced-motion: reduce)")
 pub var hurrying_to: Day? = none
 pub var overlay: Overlay? = none
+pub var neighbor = Villager.hattie
+
+pub fn call_on(who: Villager) { @neighbor = who }
+
+pub fn meddle(deed: Meddle) -> Happening? { @show.meddle(deed, @neighbor) }
 
 pub fn open_overlay(wanted: Overlay) { @overlay = wanted }
 

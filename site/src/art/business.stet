@@ -18,6 +18,7 @@ import ../words/narrator
 import ../rules/happenings { Happening }
 
 pub fn draw(marker: Marker, show: Show, actors: [Actor]) {
+  for happening in show.village.untold() { prop(marker, actors, happening, show.clock) }
   match show.village.scene {
     :news(happening) => {
       prop(marker, actors, happening, show.clock)

@@ -8,6 +8,9 @@ import ./people { Villager, grown_ups }
 const fewest_hens = 6
 const most_hens = 11
 const full_basket = 6
+const lent_hens_eggs = 5
+
+pub type Meddle = lend_hen | snip_coat
 
 // Who an incident befell, and how many things it involved.
 data Outcome { who: Villager, count: Int = 0 }
@@ -147,4 +150,35 @@ fn lose_buttons(edit homes: Homes, incident: Incident) -> Outcome? {
     if is_theft { :magpie } else { :wager },
   )
   Outcome { who: if is_theft { loser } else { winner }, count }
+}
+
+// Pip keeps no hens, and has no buttons on her coat. Every one that she owns is out at work.
+pub fn can_meddle(homes: Homes, meddle: Meddle, who: Villager) -> Bool {
+  match meddle {
+    :lend_hen => who != :pip and homes.spare_hens() > 0
+    :snip_coat => homes.coat(who) > 0
+  }
+}
+
+// Meddling only ever adds to what somebody can spend, so it can't upset a deal that's under way.
+pub fn interfere(edit homes: Homes, meddle: Meddle, who: Villager) -> Happening? {
+  if not can_meddle(homes, meddle, who) { return none }
+  day = homes.day
+  match meddle {
+    :lend_hen => {
+      homes.hens.push(Hen { keeper: who, plumage: :lent, since: day })
+      homes.goods.eggs.lay(who, lent_hens_eggs, day)
+      Happening { day, who, incident: :lent_hen, count: lent_hens_eggs }
+    }
+    :snip_coat => {
+      count = homes.coat(who)
+      homes.move_buttons(count, :coat(who), :pocket(who), :snipped)
+      Happening {
+        day,
+        who,
+        incident: if feast_on(day).is_cold { :shivering } else { :snipped },
+        count,
+      }
+    }
+  }
 }

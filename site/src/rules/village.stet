@@ -4,7 +4,7 @@ import ./board { Board }
 import ./calendar { Feast, feast_on }
 import ./deals { Deal, Trip }
 import ./favors { Favor }
-import ./fortune { befall, chances, headline }
+import ./fortune { Meddle, befall, chances, headline, interfere }
 import ./happenings { Happening, Incident }
 import ./haggle { find_deal }
 import ./homes { Homes }
@@ -29,6 +29,7 @@ type Cue =
   | dawn
   | incident(Incident)
   | chance
+  | news(Happening)
   | errand(Happening)
   | haggle(Deal)
   | settle(Deal)
@@ -101,6 +102,28 @@ pub fn Village.deals_of_lap(self, trip: Trip) -> List<Deal> {
   deals
 }
 
+// The hen or the snip takes effect at once. Its story waits only for the errand or the lap that's
+// under way, or for the morning.
+pub fn Village.meddle(edit self, meddle: Meddle, who: Villager) -> ignorable Happening? {
+  // You can't set a rate. You can only give somebody a reason to swap.
+  claim identical(@board, old @board)
+  claim if result is none { identical(self, old self) }
+
+  happening = try interfere(edit @homes, meddle, who)
+  turn = @agenda.find_where(cue => can_wait(cue)) else @agenda.size
+  @agenda.replace_range(turn, turn, [:news(happening), :errand(happening), :glance])
+  happening
+}
+
+fn can_wait(cue: Cue) -> Bool {
+  cue is :incident(_) | :chance | :glance | :pip(_) | :party | :supper
+}
+
+// The meddling whose story hasn't been told yet.
+pub fn Village.untold(self) -> List<Happening> {
+  @agenda.filter_map(cue => if cue is :news(happening) { some(happening) } else { none })
+}
+
 // Moves on to the next scene.
 pub fn Village.step(edit self) {
   // A swap is never made off stage. The board gains one just when the new scene is that swap.
@@ -127,6 +150,7 @@ fn Village.play(edit self, cue: Cue) -> Scene? {
     :dawn => @wake()
     :incident(incident) => @suffer(incident)
     :chance => @take_a_chance()
+    :news(happening) => Scene.news(happening)
     :errand(happening) => @run_errand(happening)
     :haggle(deal) => @start_haggling(deal)
     :settle(deal) => @shake_hands(deal)
@@ -182,7 +206,8 @@ fn Village.shake_hands(edit self, deal: Deal) -> Scene {
   :swap(@board.swaps.size - 1)
 }
 
-// Pip runs once a day. She leaves a narrow gap until evening, but a wide one can't wait.
+// Pip runs once a day, unless you meddle. She leaves a narrow gap until evening, but a wide one
+// can't wait.
 fn Village.glance(edit self) -> Scene? {
   if not pip.is_tempted(@board) { return none }
   @agenda.retain(cue => cue is not :pip(_))

@@ -43,6 +43,61 @@ test "for two years, every rate is one that was seen, for a reason that was seen
   }
 }
 
+test "the rules hold however you meddle" (seed: u8, plots: List<(u8, Meddle, Villager)>) {
+  set_time_limit(120s)
+  var village = Village(seed), onlooker = Onlooker {}
+  for (pause, meddle, who) in plots {
+    village.meddle(meddle, who)
+    for _ in 0..pause % 24 {
+      village.step()
+      onlooker.watch(village)
+    }
+
+    check_the_books(village.homes)
+  }
+}
+
+test "a meddler who never lets up can't break a deal or a lap" {
+  var village = Village(each(0..3)), onlooker = Onlooker {}, rng = random.new(1)
+  while village.homes.day < 16 {
+    if rng.chance(0.3) {
+      village.meddle(Meddle.all[rng.below(2)], Villager.all[rng.below(8)])
+    }
+
+    village.step()
+    onlooker.watch(village)
+    if village.scene is :supper(_) {
+      expect village.homes.basket(:pip) == 0 and village.homes.goods.holding(:pip, :favor) == 0
+      check_the_books(village.homes)
+    }
+  }
+}
+
+test "meddling is told in the order that it was done, after the opening swaps" {
+  var village = Village(1), told = List<Villager>()
+  village.meddle(:lend_hen, :wren)
+  village.meddle(:snip_coat, :gran)
+  while told.size < 2 {
+    village.step()
+    if village.scene is :news(happening) { told.push(happening.who) }
+  }
+
+  expect told == [:wren, :gran] and village.board.cause_of(3)?.incident == Incident.lent_hen
+}
+
+test "there are three hens to lend, and they come home after two nights" {
+  var village = Village(1)
+  expect village.meddle(:lend_hen, :pip) is none
+  for _ in 0..3 { expect village.meddle(:lend_hen, :bram) is not none }
+  expect village.meddle(:lend_hen, :bram) is none
+  while village.homes.day < 2 {
+    expect village.homes.spare_hens() == 0
+    village.step()
+  }
+
+  expect village.homes.spare_hens() == 3
+}
+
 test "Pip never loses, and nearly always shuts the triangle" {
   var village = Village(each(0..4)), pocket = 0, runs = 0, shut = 0
   while village.homes.day < 24 {

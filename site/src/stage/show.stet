@@ -2,6 +2,8 @@
 import ./cast
 import ./plan
 import ../point { Point }
+import ../rules/fortune { Meddle }
+import ../rules/happenings { Happening }
 import ../rules/people { Villager }
 import ../rules/village { Village }
 
@@ -34,6 +36,10 @@ pub fn Show.advance(edit self, seconds: F64) {
   @elapsed = 0.0
   @starts = Villager.all.map(who => cast.mark(@village, who))
   @village.step()
+}
+
+pub fn Show.meddle(edit self, meddle: Meddle, who: Villager) -> Happening? {
+  @village.meddle(meddle, who)
 }
 
 // How much of the scene has been played, from 0 to 1.

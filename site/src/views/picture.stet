@@ -6,6 +6,8 @@ import ../art/frame
 import ../lettering/nib
 import ../point { Point }
 import ../rules/money { Pair }
+import ../rules/people { Villager }
+import ../stage/cast
 import ../stage/jaws
 import ../stage/plan
 import ../theater
@@ -24,8 +26,17 @@ pub view Picture() {
           height="760"
           role="img"
           aria-label="Eight houses round a square, with a triangle of rates in the middle"
+          on.pointerdown={pick_passer_by(event)}
           on.mount={await play(element)}
         ></canvas>
+        for who in Villager.all {
+          <Hotspot
+            label="Call on {who.title}"
+            middle={plan.house(who).moved(0, -48)}
+            size={Point(140, 170)}
+            on.press={theater.call_on(who)}
+          />
+        }
         for pair in Pair.all {
           <Hotspot
             label="Why so many {amounts.units(pair, none)}?"
@@ -51,6 +62,14 @@ view Hotspot(label: Str, middle: Point, size: Point, on.press) {
     style.height="{size.y / plan.height * 100.0}%"
     on.click={on.press()}
   ></button>
+}
+
+// People move about, so they have no hotspots, and are found by where the pointer is.
+fn pick_passer_by(event: PointerEvent) {
+  spot = Point(event.x / event.width * plan.width, event.y / event.height * plan.height)
+  for actor in cast.actors(theater.show) {
+    if actor.at.moved(0, -45).distance_to(spot) < 50.0 { theater.call_on(actor.who) }
+  }
 }
 
 fn play(canvas: HTMLCanvasElement) {

@@ -1,0 +1,52 @@
+import test_tabs { css, wait }
+import ../visits { caption, visit, watch_until }
+
+with test_tabs
+
+test "a lent hen's eggs go to market, and the strip says that it was you" {
+  set_time_limit(120s)
+  tab = visit()
+  tab.click("Call on Odile")
+  expect tab.texts(css(".belongings")) == ["Has 4 eggs. No strings attached."]
+  tab.click("Lend a hen")
+  expect tab.texts(css(".belongings")) == ["Has 9 eggs. No strings attached."]
+  watch_until(tab, "Odile gives")
+  tab.click(
+    if caption(tab).contains("favor") {
+      "Why so many eggs to the favor?"
+    } else {
+      "Why so many buttons to the egg?"
+    }
+  )
+  expect tab.texts(css("figcaption"))[0] == "You lend Odile a hen, who lays 5 eggs on the spot."
+}
+
+test "you run out of hens, and can't snip a coat twice" {
+  tab = visit()
+  for _ in 0..3 { tab.click("Lend a hen") }
+  expect tab.is_disabled("Lend a hen")
+    and tab.is_visible("You have 0 hens. A loan lasts two nights.")
+  tab.click("Snip the coat")
+  expect tab.is_disabled("Snip the coat")
+  tab.click("Gran")
+  expect tab.is_enabled("Snip the coat")
+}
+
+test "Pip's card counts her winnings, and offers no meddling" {
+  set_time_limit(120s)
+  tab = visit()
+  watch_until(tab, "Snap!")
+  expect caption(tab).ends_with("Pip is 3 buttons richer.") and tab.is_visible("Lend a hen")
+  tab.click("Pip")
+  expect tab.has_text(css(".winnings"), "Has made 3 buttons") and not tab.is_visible("Lend a hen")
+}
+
+test "pressing on somebody in the lane calls on them" {
+  tab = visit()
+  wait(2s)
+  scale = tab.bounding_box(css("#village")).width / 1200.0
+  tab.point_at(css("#village"), 865.0 * scale, 660.0 * scale)
+  tab.pointer_down()
+  tab.pointer_up()
+  expect tab.is_visible("Gran, who remembers everything")
+}
