@@ -170,5 +170,4 @@ dialog {
   .close { position: sticky; top: 0; z-index: 1; float: right; margin-left: 12px }
 }
 
-.toasts { --toasts-inset: 76px auto auto 32px }
 .toast { border: 3px solid var(--ink); border-radius: var(--wonky); background: var(--paper) }

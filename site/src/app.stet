@@ -4,6 +4,7 @@ import widgets/tooltips
 import ./theater
 import ./views/comic { Comic }
 import ./views/controls { Calendar, Pacing }
+import ./views/keepsake { Keepsake }
 import ./views/neighbor { Neighbor }
 import ./views/picture { Picture }
 import ./views/rates { Rates }
@@ -25,6 +26,7 @@ view Page() {
     <aside>
       <Rates/>
       <Neighbor/>
+      <Keepsake/>
     </aside>
     if theater.overlay is some(:comic(pair)) { <Comic pair={pair}/> }
     <toasts.ToastList/>

@@ -1,4 +1,5 @@
 // The page's state: the show that's playing, how fast, and what the visitor is looking at.
+import ./rules/buttons { ButtonId }
 import ./rules/calendar { Day, Feast, next_day_of }
 import ./rules/fortune { Meddle }
 import ./rules/happenings { Happening }
@@ -25,6 +26,16 @@ pub var is_paused = Window.matches_media("(prefers-reduced-motion: reduce)")
 pub var hurrying_to: Day? = none
 pub var overlay: Overlay? = none
 pub var neighbor = Villager.hattie
+pub var followed: ButtonId? = none
+
+pub fn follow(id: ButtonId?) { @followed = id }
+
+// The next button that Pip will spend is sure to travel soon.
+pub fn follow_a_lively_one() {
+  homes = @show.village.homes
+  spender: Villager = if homes.pocket(:pip) > 0 { :pip } else { homes.richest() }
+  @followed = homes.goods.buttons.longest_at(:pocket(spender))
+}
 
 pub fn call_on(who: Villager) { @neighbor = who }
 

@@ -8,7 +8,7 @@ import ../words/button_box { Look }
 
 pub fn emblem(marker: Marker, good: Good) {
   match good {
-    :button => button(marker, Look { dye: :blue, shape: :round, holes: 4 })
+    :button => button(marker, Look { dye: :blue, shape: :circle, holes: 4 })
     :egg => egg(marker)
     :favor => bow(marker, magenta)
   }
@@ -17,19 +17,19 @@ pub fn emblem(marker: Marker, good: Good) {
 pub fn button(marker: Marker, look: Look) {
   ink = look.dye.ink
   match look.shape {
-    :round => marker.oval(0, 0, 11, 11, ink, width: 2.5)
+    :circle => marker.oval(0, 0, 11, 11, ink, width: 2.5)
     :square => marker.box(-9.5, -9.5, 9.5, 9.5, ink, width: 2.5)
     :heart => marker.blob(
       [(0, -6), (0, -6), (6, -14), (16, -4), (0, 13), (0, 13), (-16, -4), (-6, -14)],
       ink,
       width: 2.5,
     )
-    :flower => {
-      petals = List.filled_by(
+    :star => {
+      points = List.filled_by(
         12,
         at => Point(0, 0).stepped(F64(at) * tau / 12.0, if at % 2 == 0 { 16.0 } else { 7.5 }),
       )
-      marker.blob(petals.map(petal => (petal.x, petal.y)), ink, width: 2.5)
+      marker.blob(points.map(point => (point.x, point.y)), ink, width: 2.5)
     }
   }
 

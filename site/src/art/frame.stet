@@ -3,21 +3,25 @@ import ./business
 import ./folk { Outfit }
 import ./marker { Marker }
 import ./square
+import ./tracker
 import ./weather
 import ./yards
+import ../rules/buttons { ButtonId }
 import ../rules/people { Villager }
 import ../rules/pip
 import ../rules/village { Village }
 import ../stage/cast
 import ../stage/show { Show }
 
-pub fn draw(steady: Marker, show: Show) {
+pub fn draw(steady: Marker, show: Show, followed: ButtonId?) {
   marker = Marker { ..steady, tremor: (show.clock * 4.0).floor().floor_mod(3.0) }
   village = show.village
   actors = cast.actors(show)
+  buttons = village.homes.goods.buttons.all
   just_swapped = if village.scene is :swap(_) { village.deal_on_stage()?.pair } else { none }
 
   weather.sky(marker, show)
+  if followed is some(id) { tracker.footprints(marker, buttons[id].trail) }
   yards.slack_strings(marker, village.homes.goods.favors.strings, actors)
   for who in Villager.all { yards.yard(marker, village.homes, who, show.clock) }
   square.triangle(marker, village.board, just_swapped, show.clock)
@@ -30,6 +34,7 @@ pub fn draw(steady: Marker, show: Show) {
   }
 
   weather.falling_things(marker, show)
+  if followed is some(id) { tracker.magnifier(marker, id, buttons[id], actors) }
   business.draw(marker, show, actors)
 }
 

@@ -90,7 +90,7 @@ fn Buttons.move_one(edit self, hop: Hop) {
 }
 
 // The button that has waited longest leaves first, so that every button gets to travel.
-fn Buttons.longest_at(self, place: Place) -> ButtonId? {
+pub fn Buttons.longest_at(self, place: Place) -> ButtonId? {
   claim if result is some(id) { @all[id].place == place }
 
   @ids_at(place).min_by(id => @all[id].trail.last()?.day else -1)

@@ -1,6 +1,7 @@
 // One villager's belongings, and the ways to meddle with them.
 import icons { Icon }
 import widgets/toasts
+import ./keepsake { ButtonRow }
 import ../rules/fortune { Meddle, can_meddle }
 import ../rules/people { Villager }
 import ../rules/pip
@@ -21,10 +22,6 @@ pub view Neighbor() {
       }
     </div>
     <h2>"{@who.title}, {@who.trade}"</h2>
-    <p class="belongings">
-      "Has {amount(theater.show.village.homes.basket(@who), :egg)}. "
-      {ties.strings_of(theater.show.village.homes.goods.favors, @who)}
-    </p>
     if @who == :pip {
       <p class="winnings">
         "Has made {amount(pip.profit(theater.show.village.board), :button)} out of the triangle. She's too quick to meddle with."
@@ -32,6 +29,12 @@ pub view Neighbor() {
     } else {
       <Meddling/>
     }
+    <p class="belongings">
+      "Has {amount(theater.show.village.homes.basket(@who), :egg)}. "
+      {ties.strings_of(theater.show.village.homes.goods.favors, @who)}
+    </p>
+    <ButtonRow label="Pocket" place={:pocket(@who)}/>
+    <ButtonRow label="Coat" place={:coat(@who)}/>
   </section>
 }
 

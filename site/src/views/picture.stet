@@ -83,7 +83,7 @@ fn play(canvas: HTMLCanvasElement) {
     }
 
     last_frame = now
-    frame.draw(easel.start_frame(theater.show.village.homes.day), theater.show)
+    frame.draw(easel.start_frame(theater.show.village.homes.day), theater.show, theater.followed)
   }
 }
 

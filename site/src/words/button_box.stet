@@ -16,7 +16,7 @@ pub table Dye | ink: Literal {
   pearl       | "#f7f0ff"
 }
 
-pub type Shape = round | square | flower | heart
+pub type Shape = circle | square | star | heart
 
 pub data Look { dye: Dye, shape: Shape, holes: Int }
 
@@ -28,8 +28,8 @@ pub fn look_of(id: ButtonId) -> Look {
 
 pub fn name_of(id: ButtonId) -> Text {
   look = look_of(id)
-  "{look.shape.name} {look.dye.name} button with {look.holes} holes"
+  "{look.dye.name} {look.shape.name} button with {look.holes} holes"
 }
 
 expect Set.of(List.filled_by(gross, id => name_of(id))).size == gross
-expect name_of(0) == "round cherry button with 2 holes"
+expect name_of(0) == "cherry circle button with 2 holes"
