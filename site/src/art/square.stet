@@ -116,21 +116,21 @@ fn corners(marker: Marker, left: Point, right: Point, opening: Opening?) {
   marker.at(egg_corner, () => emblem(marker, :egg), size: 2)
   marker.oval(favor_corner.x, favor_corner.y, 27, 25, paper, width: 4)
   marker.at(favor_corner, () => emblem(marker, :favor), size: 1.35)
-  open = opening?.in_lowest_terms() else {
+  open = opening else {
     marker.at(left, () => emblem(marker, :button), size: 2)
     return
   }
 
   // The buttons sit on the outsides of the jaws, so that they can't hide a narrow gap.
-  (put_in, taken_out) = ("{open.stake} in", "{open.back} out")
+  (stake, back) = amounts.per_favor(open)
   for (tip, outward, is_start) in [
     (left, -1.0, open.way == :eggs_first),
     (right, 1.0, open.way == :favor_first),
   ] {
     marker.at(tip.moved(outward * 16.0, -4), () => emblem(marker, :button), size: 1.6)
     marker.write(
-      if is_start { put_in } else { taken_out },
-      tip.x + outward * 72.0,
+      if is_start { "{stake} in" } else { "{back} out" },
+      tip.x + outward * 80.0,
       tip.y,
       24,
       has_halo: true,

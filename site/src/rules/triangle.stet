@@ -6,8 +6,9 @@ pub data Rates { egg_in_buttons: Price, favor_in_eggs: Price, favor_in_buttons: 
 // A round trip starts and ends with buttons, and can go either way.
 pub type Way = eggs_first | favor_first
 
-// Going round this way turns `stake` buttons into `back`.
-pub data Opening { way: Way, stake: Int, back: Int } where 0 < stake < back
+// Going round this way turns `stake` buttons into `back`, and passes through that many `favors`.
+pub data Opening { way: Way, stake: Int, back: Int, favors: Int }
+  where 0 < stake < back and favors > 0
 
 pub const narrowest_gape = 3
 pub const widest_gape = 29
@@ -25,12 +26,13 @@ pub fn Rates.of_pair(self, pair: Pair) -> Price {
 pub fn Rates.opening(self) -> Opening? {
   through_eggs = @egg_in_buttons.coins * @favor_in_eggs.coins * @favor_in_buttons.wares
   direct = @egg_in_buttons.wares * @favor_in_eggs.wares * @favor_in_buttons.coins
+  favors = @egg_in_buttons.wares * @favor_in_eggs.wares * @favor_in_buttons.wares
   if through_eggs < direct {
-    return Opening { way: :eggs_first, stake: through_eggs, back: direct }
+    return Opening { way: :eggs_first, stake: through_eggs, back: direct, favors }
   }
 
   if direct < through_eggs {
-    return Opening { way: :favor_first, stake: direct, back: through_eggs }
+    return Opening { way: :favor_first, stake: direct, back: through_eggs, favors }
   }
 
   none
@@ -43,11 +45,6 @@ pub fn Rates.gape(self) -> Int {
 
   opening = @opening() else return 0
   narrowest_gape + (widest_gape - narrowest_gape) * (opening.back - opening.stake) / opening.back
-}
-
-pub fn Opening.in_lowest_terms(self) -> Opening {
-  common = @stake.gcd(@back)
-  Opening { way: @way, stake: @stake / common, back: @back / common }
 }
 
 spec fn is_at(price: Price, wares: Int, coins: Int) -> Bool {

@@ -13,10 +13,9 @@ test "the triangle is shut at the customary prices, and at fractions that cancel
 }
 
 test "cheap eggs are bought first, and dear eggs are sold last" {
-  expect rates(3, 5, 3, 6).opening()?.in_lowest_terms()
-    == Opening { way: :eggs_first, stake: 5, back: 6 }
-  expect rates(2, 6, 3, 6).opening()?.in_lowest_terms()
-    == Opening { way: :favor_first, stake: 2, back: 3 }
+  expect rates(3, 5, 3, 6).opening() == Opening { way: :eggs_first, stake: 15, back: 18, favors: 3 }
+  expect rates(2, 6, 3, 6).opening()
+    == Opening { way: :favor_first, stake: 12, back: 18, favors: 2 }
 }
 
 test "a bigger profit gapes wider, and a tiny one still shows" {

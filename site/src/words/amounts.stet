@@ -9,12 +9,19 @@ pub fn lot(goods: Lot) -> Text {
   if goods == Lot { good: :favor, count: 1 } { "a favor" } else { amount(goods.count, goods.good) }
 }
 
-// The coins for one ware, as an exact mixed number.
-pub fn figure(price: Price) -> Text {
-  (whole, over) = (price.coins / price.wares, price.coins % price.wares)
+// The coins for one ware.
+pub fn figure(price: Price) -> Text { mixed_number(price.coins, price.wares) }
+
+// The buttons that go in and come out, on a round trip through one favor.
+pub fn per_favor(opening: Opening) -> (Text, Text) {
+  (mixed_number(opening.stake, opening.favors), mixed_number(opening.back, opening.favors))
+}
+
+fn mixed_number(top: Int, bottom: Int) -> Text {
+  (whole, over) = (top / bottom, top % bottom)
   if over == 0 { return "{whole}" }
-  common = over.gcd(price.wares)
-  part = fraction(over / common, price.wares / common)
+  common = over.gcd(bottom)
+  part = fraction(over / common, bottom / common)
   if whole == 0 { part.trim() } else { "{whole}{part}" }
 }
 
@@ -31,8 +38,12 @@ fn fraction(top: Int, bottom: Int) -> Text {
 
 // The words that follow a rate's figure.
 pub fn units(pair: Pair, price: Price?) -> Text {
-  is_singular = price is some(known) and known.coins <= known.wares
-  "{pair.coin.name}{if is_singular { "" } else { "s" }} to the {pair.ware.name}"
+  coins = price.map(known => noun(pair.coin, known.each())) else "{pair.coin.name}s"
+  "{coins} to the {pair.ware.name}"
+}
+
+fn noun(good: Good, count: F64) -> Text {
+  if count <= 1.0 { "{good.name}" } else { "{good.name}s" }
 }
 
 pub fn rate(pair: Pair, price: Price?) -> Text {
@@ -49,9 +60,11 @@ pub fn percent_gain(opening: Opening) -> Text {
 
 pub fn verdict(rates: Rates?) -> Text {
   known = rates else return "There's no triangle until all three swaps have been seen."
-  opening = known.opening()?.in_lowest_terms() else return "Shut. A round trip breaks even."
-  route = if opening.way == :eggs_first { "eggs, then favors" } else { "favors, then eggs" }
-  "Open! Buy {route}, and get {opening.back} buttons back for every {opening.stake}."
+  opening = known.opening() else return "Shut. A round trip breaks even."
+  (stake, back) = per_favor(opening)
+  eggs = "{figure(known.favor_in_eggs)} {noun(:egg, known.favor_in_eggs.each())}"
+  route = if opening.way == :eggs_first { "{eggs} → a favor" } else { "a favor → {eggs}" }
+  "Open! {stake} {noun(:button, F64(opening.stake) / F64(opening.favors))} → {route} → {back} back."
 }
 
 expect rate(:favor_in_eggs, Price { wares: 1, coins: 3 }) == "3 eggs to the favor"
@@ -59,5 +72,17 @@ expect rate(:egg_in_buttons, Price { wares: 4, coins: 10 }) == "2½ buttons to t
 expect rate(:egg_in_buttons, Price { wares: 3, coins: 2 }) == "⅔ button to the egg"
 expect rate(:favor_in_buttons, none) == "? buttons to the favor"
 expect figure(Price { wares: 5, coins: 13 }) == "2 3/5"
-expect percent_gain(Opening { way: :eggs_first, stake: 3, back: 5 }) == "+67%"
+expect percent_gain(Opening { way: :eggs_first, stake: 3, back: 5, favors: 1 }) == "+67%"
 expect date(12) == "Harvest, year 2"
+
+test "the verdict spells out the round trip that pays" {
+  rates = Rates {
+    egg_in_buttons: Price { wares: 4, coins: 7 },
+    favor_in_eggs: Price { wares: 1, coins: 2 },
+    favor_in_buttons: Price { wares: 1, coins: 7 },
+  }
+
+  cheap_favors = Rates { ..rates, favor_in_buttons: Price { wares: 1, coins: 3 } }
+  expect verdict(rates) == "Open! 3½ buttons → 2 eggs → a favor → 7 back."
+  expect verdict(cheap_favors) == "Open! 3 buttons → a favor → 2 eggs → 3½ back."
+}
