@@ -16,7 +16,7 @@
 html, body { background: #f6eedb; color: var(--ink) }
 h1, h2, h3, p { margin: 0; letter-spacing: 0 }
 
-button:not(.plain) {
+button:not(.plain, th *) {
   border: 2.5px solid var(--ink);
   border-radius: var(--wonky);
   background: var(--paper);
@@ -155,8 +155,10 @@ h1 {
 .verdict { min-height: 2.6em; margin-top: 4px; color: #1d7a37; font-size: 16px; line-height: 1.3 }
 .verdict.open { color: #c92318 }
 
+dialog.comic { width: min(1280px, 100vw - 20px) }
+dialog.confirm { width: min(420px, 100vw - 20px) }
+
 dialog {
-  width: min(1280px, 100vw - 20px);
   max-width: none;
   max-height: calc(100dvh - 20px);
   padding: 16px 20px;
@@ -165,9 +167,17 @@ dialog {
   background: var(--paper);
   color: var(--ink);
 
-  &[open] { display: block }
+  &[open]:not(.confirm) { display: block }
   h2 { font-size: 27px; -webkit-text-stroke: 0.5px }
   .close { position: sticky; top: 0; z-index: 1; float: right; margin-left: 12px }
 }
 
 .toast { border: 3px solid var(--ink); border-radius: var(--wonky); background: var(--paper) }
+
+dialog.books { width: min(780px, 100vw - 20px) }
+.sums { clear: both; display: grid; grid-template-columns: auto 1fr; gap: 4px 14px; margin: 12px 0 }
+.sums dt, .sums dd { margin: 0; font-size: 18px }
+.sums dt { color: #c92318 }
+
+.extras { display: flex; gap: 6px; margin-top: auto }
+.extras button { flex: 1 1 auto; padding: 0 4px; font-size: 15px; white-space: nowrap }

@@ -1,9 +1,11 @@
 // Three Eggs to the Favor: a village that trades in buttons, eggs and favors.
+import widgets/dialog
 import widgets/toasts
 import widgets/tooltips
 import ./theater
+import ./views/books { Books }
 import ./views/comic { Comic }
-import ./views/controls { Calendar, Pacing }
+import ./views/controls { Calendar, Extras, Pacing }
 import ./views/keepsake { Keepsake }
 import ./views/neighbor { Neighbor }
 import ./views/picture { Picture }
@@ -27,8 +29,11 @@ view Page() {
       <Rates/>
       <Neighbor/>
       <Keepsake/>
+      <Extras/>
     </aside>
     if theater.overlay is some(:comic(pair)) { <Comic pair={pair}/> }
+    if theater.overlay is some(:books) { <Books/> }
+    <dialog.ConfirmDialog/>
     <toasts.ToastList/>
     <tooltips.Tooltips/>
   </main>

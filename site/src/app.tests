@@ -44,3 +44,18 @@ test "hurrying stops at the dawn of the chosen day" {
   wait(2s)
   expect caption(tab) == "Hatching Day. The hens lay 14 eggs."
 }
+
+test "a new village starts blank, but only if you're sure" {
+  set_time_limit(120s)
+  tab = visit()
+  tab.click("Pick one for me")
+  watch_until(tab, "Bram gives Hattie")
+  tab.click("Play")
+  tab.click("New village")
+  wait(5s)
+  tab.click("Stay here")
+  expect caption(tab).starts_with("Bram gives Hattie")
+  tab.click("New village")
+  tab.click("Start again")
+  expect rates(tab)[1] == "? eggs to the favor" and tab.is_visible("Pick one for me")
+}

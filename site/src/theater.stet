@@ -14,7 +14,7 @@ pub table Pace | label: Str | factor: F64 {
 }
 
 // Something that covers the village. The village waits until it's closed.
-pub type Overlay = comic(Pair)
+pub type Overlay = comic(Pair) | books | question
 
 // Everyone's first visit is to this village, whose first day is a good one for Pip.
 const first_seed = 4
@@ -49,6 +49,13 @@ pub fn tick(seconds: F64) {
   if @is_paused or @overlay is not none { return }
   @show.advance(seconds * if @hurrying_to is none { @pace.factor } else { hurrying_factor })
   if @hurrying_to == @show.village.homes.day { @hurrying_to = none }
+}
+
+pub fn start_again() {
+  @show = Show(Random.below(1_000_000))
+  @is_paused = false
+  @hurrying_to = none
+  @followed = none
 }
 
 pub fn toggle_pause() {

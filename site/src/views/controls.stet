@@ -1,5 +1,6 @@
-// The year's eight days, and the buttons that set the pace.
+// The year's eight days, and the buttons that run the show.
 import icons { Icon }
+import widgets/dialog
 import ../rules/calendar { Feast, feast_on, year_of }
 import ../theater { Pace }
 
@@ -38,4 +39,23 @@ pub view Pacing() {
       </button>
     }
   </div>
+}
+
+pub view Extras() {
+  <div class="extras">
+    <button on.click={theater.open_overlay(:books)}>"The books"</button>
+    <button on.click={await offer_new_village()}>"New village"</button>
+  </div>
+}
+
+fn offer_new_village() {
+  theater.open_overlay(:question)
+  is_sure = await dialog.confirm(
+    "Start a new village?",
+    detail: "This one's story will be lost.",
+    accept: "Start again",
+    decline: "Stay here",
+  )
+  theater.close_overlay()
+  if is_sure { theater.start_again() }
 }

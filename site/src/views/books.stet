@@ -1,0 +1,65 @@
+// The village's books, where every button, egg and favor can be counted.
+import fields
+import extra/data_table
+import widgets/dialog
+import ../rules/homes { Homes }
+import ../rules/people { Villager }
+import ../theater
+
+data Account { name: Text, pocket: Int, coat: Int, eggs: Int, owes: Int, owed: Int }
+
+Account is fields.Fields
+
+fn accounts_of(homes: Homes) -> List<Account> {
+  Villager.all.map(who => Account {
+    name: who.title,
+    pocket: homes.pocket(who),
+    coat: homes.coat(who),
+    eggs: homes.basket(who),
+    owes: homes.goods.favors.owed_by(who),
+    owed: homes.goods.favors.held_by(who),
+  })
+}
+
+pub view Books() {
+  live accounts = accounts_of(theater.show.village.homes)
+  live columns = [
+    data_table.column("name", "Who"),
+    data_table.column("pocket", "In pocket", numeric: true),
+    data_table.column("coat", "On coat", numeric: true),
+    data_table.column("eggs", "Eggs", numeric: true),
+    data_table.column("owes", "Owes", numeric: true),
+    data_table.column("owed", "Is owed", numeric: true),
+  ]
+  live table = data_table.table(@accounts, account => account.name, @columns)
+
+  <dialog.Dialog class="books" aria-label="The books" on.close={theater.close_overlay()}>
+    <button class="close" on.click={theater.close_overlay()}>"Close"</button>
+    <h2>"All accounted for"</h2>
+    <Sums accounts={@accounts}/>
+    <data_table.Table table={@table} label="Who has what"/>
+  </dialog.Dialog>
+}
+
+// The sums are added up from the table's own rows, so they would show anything that had gone
+// astray.
+view Sums(accounts: [Account]) {
+  live eggs = theater.show.village.homes.goods.eggs
+  live in_pockets = accounts.sum(account => account.pocket)
+  live on_coats = accounts.sum(account => account.coat)
+  live in_baskets = accounts.sum(account => account.eggs)
+
+  <dl class="sums">
+    <dt>"Buttons"</dt>
+    <dd>"{@in_pockets} in pockets + {@on_coats} on coats = {@in_pockets + @on_coats}"</dd>
+    <dt>"Eggs"</dt>
+    <dd>
+      "{@in_baskets} in baskets + {@eggs.eaten} eaten + {@eggs.spoiled} spoiled + "
+      "{@eggs.hatched} hatched + {@eggs.broken} broken = {@eggs.laid} laid"
+    </dd>
+    <dt>"Favors"</dt>
+    <dd>
+      "{accounts.sum(account => account.owes)} owing = {accounts.sum(account => account.owed)} owed"
+    </dd>
+  </dl>
+}
