@@ -2,6 +2,7 @@
 import icons { Icon }
 import widgets/dialog
 import ../rules/calendar { Feast, feast_on, year_of }
+import ../squeaks
 import ../theater { Pace }
 
 pub view Calendar() {
@@ -44,6 +45,7 @@ pub view Pacing() {
 pub view Extras() {
   <div class="extras">
     <button on.click={theater.open_overlay(:books)}>"The books"</button>
+    <button aria-pressed={squeaks.is_on} on.click={squeaks.toggle()}>"Squeaks"</button>
     <button on.click={await offer_new_village()}>"New village"</button>
   </div>
 }
