@@ -113,16 +113,9 @@ h1 {
 .pacing { display: flex; gap: 4px }
 .pacing button { width: 42px; height: 42px; padding: 0 }
 
-@media (width < 900px) {
-  main { grid-template-columns: minmax(0, 1fr); padding: 8px }
-  h1 { font-size: 26px }
-  .day { padding: 3px 5px; font-size: 13px }
-  .narration { flex-direction: column; gap: 8px }
-  .caption { align-self: stretch; flex: none; min-height: 80px; font-size: 17px }
-}
-
 /* The zoom buttons go up in the sky, where they hide nobody's hens. */
-.picture :has(> [aria-label="Zoom in"]) { inset: 6px 6px auto auto }
+.picture :has(> [aria-label="Zoom in"]) { inset: 6px 6px auto auto; flex-direction: row-reverse }
+.picture button:is(:disabled, [aria-disabled="true"]):not([aria-label="Zoom in"]) { display: none }
 
 .hotspot {
   position: absolute;
@@ -181,3 +174,23 @@ dialog.books { width: min(780px, 100vw - 20px) }
 
 .extras { display: flex; gap: 6px; margin-top: auto }
 .extras button { flex: 1 1 auto; padding: 0 4px; font-size: 15px; white-space: nowrap }
+
+@media (width < 1280px) or (height < 740px) {
+  h1 { font-size: 26px }
+  .day { padding: 3px 5px; font-size: 13px }
+  .caption { min-height: 60px; font-size: 18px }
+}
+
+@media (width < 900px) {
+  main { display: flex; flex-direction: column; padding: 8px }
+  .stage { display: contents }
+  .calendar { flex-wrap: nowrap; max-width: 100%; padding-block: 3px; overflow-x: auto; white-space: nowrap }
+  .day { flex: none }
+  .narration { flex-direction: column; gap: 8px }
+  .caption { align-self: stretch; flex: none; min-height: 80px; font-size: 17px }
+}
+
+/* On a phone, the village stays in sight while you scroll down to meddle with it. */
+@media (width < 600px) and (height > 600px) {
+  .picture { position: sticky; top: 0; z-index: 1 }
+}

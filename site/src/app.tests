@@ -59,3 +59,17 @@ test "a new village starts blank, but only if you're sure" {
   tab.click("Start again")
   expect rates(tab)[1] == "? eggs to the favor" and tab.is_visible("Pick one for me")
 }
+
+test "it fits a phone, and a short laptop has the caption in view" {
+  tab = visit()
+  tab.resize(390, 800)
+  expect not tab.overflows_horizontally(css("html"))
+  tab.resize(1280, 640)
+  box = tab.bounding_box(css(".caption"))
+  expect box.y + box.height <= 640.0
+}
+
+test "clicking about at random breaks nothing" {
+  set_time_limit(120s)
+  visit().run_random_steps(60)
+}

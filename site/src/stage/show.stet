@@ -19,7 +19,7 @@ pub type Show {
 }
 
 pub fn Show.new(seed: Int) -> Show {
-  Show { village: Village(seed), starts: Villager.all.map(who => plan.door(who)) }
+  Show { village: Village(seed), starts: Villager.all.map(who => plan.doorstep(who)) }
 }
 
 // However much time has passed, this goes on by one scene at most. The page draws after each call,
