@@ -24,6 +24,7 @@ pub fn draw(steady: Marker, show: Show, followed: ButtonId?) {
   if followed is some(id) { tracker.footprints(marker, buttons[id].trail) }
   yards.slack_strings(marker, village.homes.goods.favors.strings, actors)
   for who in Villager.all { yards.yard(marker, village.homes, who, show.clock) }
+  weather.falling_things(marker, show)
   square.triangle(marker, village.board, just_swapped, show.clock)
   weather.night(marker, show)
 
@@ -33,7 +34,6 @@ pub fn draw(steady: Marker, show: Show, followed: ButtonId?) {
     if actor.gait == :dancing and village.feast() == :lanterns { weather.lantern(marker, actor) }
   }
 
-  weather.falling_things(marker, show)
   if followed is some(id) { tracker.magnifier(marker, id, buttons[id], actors) }
   business.draw(marker, show, actors)
 }

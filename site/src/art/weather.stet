@@ -52,7 +52,7 @@ pub fn night(marker: Marker, show: Show) {
   marker.pen.global_composite_operation = :multiply
   marker.faintly(
     darkness(show),
-    () => marker.box(-9, -9, width + 9.0, height + 9.0, "#6670d8", width: 0),
+    () => marker.box(-9, -9, width + 9.0, height + 9.0, "#8590ea", width: 0),
   )
   marker.pen.global_composite_operation = :source_over
   if darkness(show) >= moonrise { marker.at(high_in_the_sky, () => moon(marker)) }

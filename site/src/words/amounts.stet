@@ -21,8 +21,11 @@ fn mixed_number(top: Int, bottom: Int) -> Text {
   (whole, over) = (top / bottom, top % bottom)
   if over == 0 { return "{whole}" }
   common = over.gcd(bottom)
+
+  // In this hand, "1 3/5" is too easily read as thirteen fifths.
+  if bottom / common == 5 { return "{whole}.{2 * over / common}" }
   part = fraction(over / common, bottom / common)
-  if whole == 0 { part.trim() } else { "{whole}{part}" }
+  if whole == 0 { part.replace("+", "") } else { "{whole}{part}" }
 }
 
 fn fraction(top: Int, bottom: Int) -> Text {
@@ -32,7 +35,7 @@ fn fraction(top: Int, bottom: Int) -> Text {
     (2, 3) => "⅔"
     (1, 4) => "¼"
     (3, 4) => "¾"
-    else => " {top}/{bottom}"
+    else => "+{top}/{bottom}"
   }
 }
 
@@ -71,7 +74,8 @@ expect rate(:favor_in_eggs, Price { wares: 1, coins: 3 }) == "3 eggs to the favo
 expect rate(:egg_in_buttons, Price { wares: 4, coins: 10 }) == "2½ buttons to the egg"
 expect rate(:egg_in_buttons, Price { wares: 3, coins: 2 }) == "⅔ button to the egg"
 expect rate(:favor_in_buttons, none) == "? buttons to the favor"
-expect figure(Price { wares: 5, coins: 13 }) == "2 3/5"
+expect figure(Price { wares: 5, coins: 13 }) == "2.6"
+expect figure(Price { wares: 6, coins: 11 }) == "1+5/6"
 expect percent_gain(Opening { way: :eggs_first, stake: 3, back: 5, favors: 1 }) == "+67%"
 expect date(12) == "Harvest, year 2"
 
