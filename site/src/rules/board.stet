@@ -45,6 +45,7 @@ pub fn Board.rates(self) -> Rates? { @rates_after(@swaps.size) }
 
 pub fn Board.rates_after(self, count: Int) -> Rates? {
   require 0 <= count <= @swaps.size
+  claim (result is none) == any pair: Pair { @rate_after(pair, count) is none }
   claim if result is some(rates) {
     every pair: Pair { @rate_after(pair, count) == rates.of_pair(pair) }
   }

@@ -1,4 +1,7 @@
 import test_tabs { BrowserTab, css, wait }
+import ../point { Point }
+import ../rules/money { Pair }
+import ../stage/jaws
 import ../visits { caption, ink_at, visit, watch_until }
 
 with test_tabs
@@ -33,4 +36,46 @@ test "the triangle gapes when a swap opens it, and is shut again by Pip" {
   expect not is_drawn_shut(tab)
   watch_until(tab, "Snap!")
   expect is_drawn_shut(tab)
+}
+
+// Which of some points in a line are under black ink.
+fn black_along(tab: BrowserTab, from: Point, to: Point) -> List<Bool> {
+  List.filled_by(16, step => {
+    spot = from.toward(to, F64(step) / 15.0)
+    ink = ink_at(tab, spot.x, spot.y)
+    ink.r + ink.g + ink.b < 400
+  })
+}
+
+// A slice through the figure on each rate's card.
+fn figures(tab: BrowserTab) -> List<List<Bool>> {
+  Pair.all.map(
+    pair => black_along(tab, jaws.label(pair).moved(-26, -17), jaws.label(pair).moved(-2, -17))
+  )
+}
+
+test "a swap rewrites its own card in the square, and no other" {
+  set_time_limit(120s)
+  tab = visit()
+  watch_until(tab, "It thaws!")
+  before = figures(tab)
+  watch_until(tab, "Pip squints")
+  after = figures(tab)
+  expect after[0] == before[0] and after[1] == before[1] and after[2] != before[2]
+}
+
+test "Bram's favor ties a string of his color between him and Hattie" {
+  set_time_limit(120s)
+  tab = visit()
+  wait(1s)
+  expect not has_blue_wool(tab)
+  watch_until(tab, "Alder gives Gran")
+  expect has_blue_wool(tab)
+}
+
+// Looks across the lane, halfway between the two doorsteps.
+fn has_blue_wool(tab: BrowserTab) -> Bool {
+  List
+    .filled_by(20, step => ink_at(tab, 400, 276.0 + F64(step) * 2.0))
+    .any(ink => ink.b > ink.r + 40)
 }

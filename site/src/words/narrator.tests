@@ -18,6 +18,22 @@ test "haggling starts at the chalked rate, and ends at the price that's paid" {
   expect banter(purchase(cake, :egg_in_buttons, 3, 6), chalked).1 == "Fair enough."
 }
 
+test "all through a lap, its caption gives the same three deals" {
+  var village = Village(4), captions = List<Text>()
+  while village.scene != :pip_notices { village.step() }
+  while village.scene is not :pip_rests(_) {
+    village.step()
+    captions.push_unique(caption(village))
+  }
+
+  expect captions == [
+    "Pip is off! 6 buttons → 3 eggs → a favor → 8 buttons.",
+    "Lap 2. The neighbors get wise: 6 buttons → 3 eggs → a favor → 7 buttons.",
+    "Lap 3. The neighbors get wise: 6 buttons → 3 eggs → a favor → 6 buttons.",
+    "Snap! That lap broke even, so the triangle is shut. Pip is 3 buttons richer.",
+  ]
+}
+
 test "every scene of two years has a caption" {
   var village = Village(each(0..3))
   while village.homes.day < 16 {
