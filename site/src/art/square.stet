@@ -5,7 +5,7 @@ import ./marker { Marker }
 import ../point { Point }
 import ../rules/board { Board }
 import ../rules/money { Good, Pair, Price }
-import ../rules/triangle { Opening }
+import ../rules/triangle { Opening, Way }
 import ../stage/jaws { egg_corner, favor_corner }
 import ../words/amounts
 
@@ -29,14 +29,7 @@ pub fn triangle(marker: Marker, board: Board, just_swapped: Pair?, clock: F64) {
       side(marker, from, to, ink_of(pair))
     }
 
-    if opening is some(open) {
-      if open.way == :eggs_first {
-        arrows(marker, from, to, clock)
-      } else {
-        arrows(marker, to, from, clock)
-      }
-    }
-
+    if opening is some(open) { arrows(marker, going(open.way, from, to), clock) }
     marker.at(jaws.label(pair), () => placard(marker, pair, board.rate(pair), just_swapped == pair))
   }
 
@@ -101,7 +94,12 @@ fn dotted(marker: Marker, from: Point, to: Point) {
   }
 }
 
-fn arrows(marker: Marker, from: Point, to: Point, clock: F64) {
+fn going(way: Way, from: Point, to: Point) -> (Point, Point) {
+  if way == :eggs_first { (from, to) } else { (to, from) }
+}
+
+fn arrows(marker: Marker, course: (Point, Point), clock: F64) {
+  (from, to) = course
   for arrow in 0..5 {
     spot = from.toward(to, (F64(arrow) + clock.floor_mod(1.0)) / 5.0)
     marker.at(
@@ -123,13 +121,11 @@ fn corners(marker: Marker, left: Point, right: Point, opening: Opening?) {
 
   // The buttons sit on the outsides of the jaws, so that they can't hide a narrow gap.
   (stake, back) = amounts.per_favor(open)
-  for (tip, outward, is_start) in [
-    (left, -1.0, open.way == :eggs_first),
-    (right, 1.0, open.way == :favor_first),
-  ] {
+  (start, _) = going(open.way, left, right)
+  for (tip, outward) in [(left, -1.0), (right, 1.0)] {
     marker.at(tip.moved(outward * 16.0, -4), () => emblem(marker, :button), size: 1.6)
     marker.write(
-      if is_start { "{stake} in" } else { "{back} out" },
+      if tip == start { "{stake} in" } else { "{back} out" },
       tip.x + outward * 80.0,
       tip.y,
       24,
@@ -146,4 +142,11 @@ pub fn placard(marker: Marker, pair: Pair, price: Price?, is_fresh: Bool) {
   marker.write(figure, -14, -11, 34)
   marker.at(Point(marker.measure(figure, 34) / 2.0 + 4.0, -11), () => emblem(marker, pair.coin))
   marker.write(amounts.units(pair, price), 0, 15, 14.5)
+}
+
+test "the arrows lead from buttons to whatever is bought first" {
+  (left, right) = jaws.tips(9)
+  (eggs, favors) = (ends(:egg_in_buttons, left, right), ends(:favor_in_buttons, left, right))
+  expect going(:eggs_first, eggs.0, eggs.1) == (left, egg_corner)
+  expect going(:favor_first, favors.0, favors.1) == (right, favor_corner)
 }

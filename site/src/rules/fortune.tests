@@ -48,3 +48,11 @@ test "an incident that fits nobody changes nothing" {
     expect homes == Homes()
   }
 }
+
+test "a snip is a windfall in warm weather, and a hardship in the cold" {
+  (day, incident) = each((2, Incident.snipped), (6, Incident.shivering))
+  var homes = Homes { ..Homes(), day }
+  expect interfere(edit homes, :snip_coat, :gran)
+    == Happening { day, who: :gran, incident, count: 6 }
+  expect homes.coat(:gran) == 0 and homes.pocket(:gran) == 18
+}

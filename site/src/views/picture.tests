@@ -79,3 +79,20 @@ fn has_blue_wool(tab: BrowserTab) -> Bool {
     .filled_by(20, step => ink_at(tab, 400, 276.0 + F64(step) * 2.0))
     .any(ink => ink.b > ink.r + 40)
 }
+
+// Slices through the two numbers under Hattie's house.
+fn tallies(tab: BrowserTab) -> List<List<Bool>> {
+  [160.0, 216.0].map(left => black_along(tab, Point(left, 269), Point(left + 22.0, 269)))
+}
+
+test "a lent hen changes the egg count under a house, and not the button count" {
+  set_time_limit(120s)
+  tab = visit()
+  tab.click("Pause")
+  wait(500ms)
+  before = tallies(tab)
+  tab.click("Lend a hen")
+  wait(500ms)
+  after = tallies(tab)
+  expect after[0] == before[0] and after[1] != before[1]
+}

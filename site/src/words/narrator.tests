@@ -1,3 +1,4 @@
+import ../rules/happenings { Happening }
 import ../rules/samples { cake, opened_market, purchase }
 
 test "a swap's caption says who gave what, and which way the rate went" {
@@ -40,4 +41,13 @@ test "every scene of two years has a caption" {
     expect not caption(village).is_blank()
     village.step()
   }
+}
+
+test "a keen seller's caption says that the rate falls" {
+  var market = opened_market()
+  idle = Happening { day: 0, who: :wren, incident: :idle }
+  deal = Deal { ..purchase(idle, :favor_in_buttons, 1, 4), is_buying: false }
+  market.settle(deal)
+  expect handover(deal) == "Wren gives Hattie a favor for 4 buttons."
+  expect effect(market.board, 3) == "The rate falls from 6 to 4 buttons to the favor."
 }
