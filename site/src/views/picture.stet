@@ -73,7 +73,7 @@ fn pick_passer_by(event: PointerEvent) {
 }
 
 fn play(canvas: HTMLCanvasElement) {
-  document.fonts.add(await FontFace("Felt", nib.font_file()).load())
+  await load_handwriting()
   var easel = Easel.for_canvas(canvas) else return
   var last_frame = await Window.next_frame()
   loop {
@@ -85,6 +85,12 @@ fn play(canvas: HTMLCanvasElement) {
     last_frame = now
     frame.draw(easel.start_frame(theater.show.village.homes.day), theater.show, theater.followed)
   }
+}
+
+// A browser that refuses the font still gets the village, in lettering of its own.
+fn load_handwriting() {
+  font = await FontFace("Felt", nib.font_file()).load() catch BrowserError(_) { return }
+  document.fonts.add(font)
 }
 
 // The village waits while it's scrolled out of sight.

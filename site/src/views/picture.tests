@@ -96,3 +96,11 @@ test "a lent hen changes the egg count under a house, and not the button count" 
   after = tallies(tab)
   expect after[0] == before[0] and after[1] != before[1]
 }
+
+test "a rate can still be clicked when the village is zoomed in" {
+  tab = visit()
+  tab.click("Zoom in")
+  wait(1s)
+  tab.click("Why so many buttons to the egg?")
+  expect tab.is_visible("No story yet")
+}
