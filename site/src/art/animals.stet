@@ -1,5 +1,5 @@
 // The village's animals. Each is drawn about its feet, facing right.
-import ./inks { black, blue, brown, gray, orange, pink, red, tan, white, yellow }
+import ./inks { black, blue, brown, orange, pink, red, white, yellow }
 import ./marker { Marker }
 import ../rules/homes { Plumage }
 

@@ -4,7 +4,7 @@ import ./bubbles { speech }
 import ./coinage
 import ./marker { Marker }
 import ./props
-import ../point { Point, ease }
+import ../point { Point }
 import ../rules/buttons { ButtonId }
 import ../rules/deals { Deal }
 import ../rules/money { Lot }

@@ -1,6 +1,6 @@
 // Doodles of the three kinds of money. Each is about 24 units across, and centered on the origin.
 import math { tau }
-import ./inks { black, blue, cream, magenta, white }
+import ./inks { black, cream, magenta }
 import ./marker { Marker }
 import ../point { Point }
 import ../rules/money { Good }

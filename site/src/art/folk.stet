@@ -1,6 +1,6 @@
 // The villagers. Each is drawn about their feet, facing right, and stands about 100 units tall.
 import ./houses { color_of }
-import ./inks { black, brown, gray, orange, peach, pink, red, tan, white, yellow }
+import ./inks { black, brown, orange, peach, pink, red, white, yellow }
 import ./marker { Marker }
 import ../point { Point }
 import ../rules/buttons { ButtonId }

@@ -1,7 +1,6 @@
 // The eight houses. Each is drawn about the middle of the foot of its front wall.
 import ./inks {
-  blue, brown, cream, gray, green, orange, paper, peach, pink, purple, red, sky, tan, teal, white,
-  yellow,
+  blue, brown, cream, green, orange, peach, pink, purple, red, sky, teal, white, yellow,
 }
 import ./marker { Corner, Marker }
 import ../rules/people { Villager }

@@ -1,10 +1,10 @@
 // The triangle of rates, in the middle of the square.
 import ./coinage { emblem }
-import ./inks { black, blue, gray, green, magenta, orange, paper, red, white, yellow }
+import ./inks { gray, paper, white, yellow }
 import ./marker { Marker }
 import ../point { Point }
 import ../rules/board { Board }
-import ../rules/money { Good, Pair, Price }
+import ../rules/money { Pair, Price }
 import ../rules/triangle { Opening, Way }
 import ../stage/jaws { egg_corner, favor_corner }
 import ../words/amounts

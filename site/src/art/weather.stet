@@ -1,7 +1,7 @@
 // The sky, what falls from it, and the dark.
 import browser
 import ./houses
-import ./inks { cream, gray, orange, pink, red, white, yellow }
+import ./inks { orange, red, white, yellow }
 import ./marker { Marker, scatter }
 import ./props
 import ./scenery { puff }

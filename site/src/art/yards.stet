@@ -3,7 +3,7 @@ import math { pi }
 import ./animals
 import ./coinage
 import ./houses { color_of }
-import ./inks { black, brown, paper, tan }
+import ./inks { brown, tan }
 import ./marker { Corner, Marker, scatter }
 import ../point { Point }
 import ../rules/buttons { ButtonId }

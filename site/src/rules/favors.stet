@@ -7,9 +7,6 @@ pub type Favor { pub readonly debtor: Villager, pub readonly holder: Villager }
 
 pub type Favors { pub readonly strings: List<Favor> = [] }
 
-// The three ways to pay a favor. A string that's passed on stays tied to its debtor.
-pub type Knot = tied | untied | passed_on(debtor: Villager)
-
 pub fn Favors.new() -> Favors { Favors {} }
 
 pub fn Favors.held_by(self, who: Villager) -> Int { @strings.count(favor => favor.holder == who) }
@@ -19,7 +16,7 @@ pub fn Favors.owed_by(self, who: Villager) -> Int { @strings.count(favor => favo
 pub fn Favors.balance(self, who: Villager) -> Int { @held_by(who) - @owed_by(who) }
 
 // The payer lets the payee off a favor, or else hands over a string, or else ties a new one.
-pub fn Favors.pay(edit self, from: Villager, to: Villager) -> ignorable Knot {
+pub fn Favors.pay(edit self, from: Villager, to: Villager) {
   require from != to
   claim every who: Villager { @balance(who) == old @balance(who) + who.share(from, to) }
 
@@ -28,17 +25,16 @@ pub fn Favors.pay(edit self, from: Villager, to: Villager) -> ignorable Knot {
 
   if @strings.find(Favor { debtor: to, holder: from }) is some(at) {
     @strings.remove(at)
-    return :untied
+    return
   }
 
   if @strings.find_where(favor => favor.holder == from) is some(at) {
     debtor = @strings[at].debtor
     @strings[at] = Favor { debtor, holder: to }
-    return :passed_on(debtor)
+    return
   }
 
   @strings.push(Favor { debtor: from, holder: to })
-  :tied
 }
 
 // Pulls every string that somebody holds. Those favors are done, and are returned.

@@ -1,10 +1,10 @@
 test "a favor is tied, passed on, and untied when it comes home" {
   var favors = Favors()
-  expect favors.pay(:bram, :wren) == :tied
+  favors.pay(:bram, :wren)
   expect favors.strings == [Favor { debtor: :bram, holder: :wren }]
-  expect favors.pay(:wren, :gran) == :passed_on(:bram)
+  favors.pay(:wren, :gran)
   expect favors.strings == [Favor { debtor: :bram, holder: :gran }]
-  expect favors.pay(:gran, :bram) == :untied
+  favors.pay(:gran, :bram)
   expect favors.strings.is_empty()
 }
 

@@ -1,4 +1,4 @@
-import test_tabs { BrowserTab, css, wait }
+import test_tabs { BrowserTab, wait }
 import ../point { Point }
 import ../rules/money { Pair }
 import ../stage/jaws
