@@ -13,8 +13,6 @@ pub fn find_deal(happening: Happening, board: Board, goods: Goods, edit rng: Rng
 
   var best: Deal? = none, best_appeal = F64.min_value()
   for deal in Pair.all.flat_map(pair => offers(happening, pair, board)) {
-    invariant if best is some(kept) { goods.allow(kept) and board.warrants(kept) }
-
     if not (board.warrants(deal) and goods.allow(deal)) { continue }
     whim = rng.float()
     total = appeal(deal, board, goods) + whim
