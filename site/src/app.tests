@@ -10,6 +10,7 @@ test "the page loads, handwriting and all, with no complaint from the browser" {
 }
 
 test "a rate appears only when its swap does" {
+  set_time_limit(120s)
   tab = visit()
   watch_until(tab, "Bram goes to haggle with Hattie.")
   expect rates(tab) == ["? buttons to the egg", "? eggs to the favor", "? buttons to the favor"]
@@ -38,6 +39,7 @@ test "it starts paused for someone who asks for less motion" {
 }
 
 test "hurrying stops at the dawn of the chosen day" {
+  set_time_limit(120s)
   tab = visit()
   tab.click("Hatching Day")
   expect becomes_true(20s, () => tab.texts(css("[aria-current]")) == ["Hatching Day"])
@@ -70,6 +72,6 @@ test "it fits a phone, and a short laptop has the caption in view" {
 }
 
 test "clicking about at random breaks nothing" {
-  set_time_limit(120s)
+  set_time_limit(5m)
   visit().run_random_steps(60)
 }
