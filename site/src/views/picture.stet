@@ -93,8 +93,10 @@ fn load_handwriting() {
   document.fonts.add(font)
 }
 
-// The village waits while it's scrolled out of sight.
+// The village waits while it's scrolled out of sight. A zoomed canvas reaches far past the picture
+// that clips it, so it's the picture that's measured.
 fn is_on_screen(canvas: HTMLCanvasElement) -> Bool {
-  box = canvas.get_bounding_client_rect()
+  picture = canvas.closest(".picture") else panic("the canvas is inside the picture")
+  box = picture.get_bounding_client_rect()
   box.bottom > 0.0 and box.top < F64(Window.size().1)
 }

@@ -1,4 +1,4 @@
-import test_tabs { BrowserTab, wait }
+import test_tabs { BrowserTab, css, wait }
 import ../point { Point }
 import ../rules/money { Pair }
 import ../stage/jaws
@@ -19,6 +19,33 @@ test "the village waits while it's scrolled out of sight" {
   tab.focus("5x")
   wait(5s)
   expect caption(tab).starts_with("The square is blank.")
+}
+
+test "a zoomed village waits out of sight too, and goes on when it's scrolled back" {
+  set_time_limit(120s)
+  tab = visit()
+  tab.resize(390, 400)
+  for _ in 0..2 { tab.click("Zoom in") }
+  tab.focus("5x")
+  picture = tab.bounding_box(css(".picture"))
+  tab.scroll_by(css(".caption"), 0, picture.y + picture.height + 10.0)
+  wait(5s)
+  expect caption(tab).starts_with("The square is blank.")
+  tab.scroll_by(css(".caption"), 0, -picture.height)
+  wait(4s)
+  expect caption(tab) == "Bram goes to haggle with Hattie."
+}
+
+test "the village waits while its tab is hidden, and doesn't catch up afterward" {
+  tab = visit()
+  wait(1s)
+  tab.hide()
+  wait(1m)
+  tab.show()
+  wait(500ms)
+  expect caption(tab).starts_with("The square is blank.")
+  wait(2s)
+  expect caption(tab) == "Bram goes to haggle with Hattie."
 }
 
 // The button at the top of a shut triangle is blue, and an open one has its pink mouth there.
