@@ -2,6 +2,7 @@
 import widgets/dialog
 import widgets/toasts
 import widgets/tooltips
+import ./rules/village { Village }
 import ./theater
 import ./views/books { Books }
 import ./views/comic { Comic }
@@ -11,6 +12,10 @@ import ./views/neighbor { Neighbor }
 import ./views/picture { Picture }
 import ./views/rates { Rates }
 import ./words/narrator
+
+// No handler can move the story on. Only the picture's own frames do.
+claim never uses Village.step except [theater.tick]
+claim never uses theater.tick except [picture.play]
 
 view Page() {
   <main class="light">

@@ -5,6 +5,7 @@ import ./rules/fortune { Meddle }
 import ./rules/happenings { Happening }
 import ./rules/money { Pair }
 import ./rules/people { Villager }
+import ./rules/village { Village }
 import ./stage/show { Show }
 
 pub table Pace | label: Str | factor: F64 {
@@ -46,7 +47,14 @@ pub fn open_overlay(wanted: Overlay) { @overlay = wanted }
 pub fn close_overlay() { @overlay = none }
 
 pub fn tick(seconds: F64) {
-  if @is_paused or @overlay is not none { return }
+  claim before play_for(_) { not @is_paused and @overlay is none }
+  claim never uses Village.step except [play_for]
+  claim Village.step.calls.size <= 1
+
+  if not @is_paused and @overlay is none { play_for(seconds) }
+}
+
+fn play_for(seconds: F64) {
   @show.advance(seconds * if @hurrying_to is none { @pace.factor } else { hurrying_factor })
   if @hurrying_to == @show.village.homes.day { @hurrying_to = none }
 }

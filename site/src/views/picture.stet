@@ -73,6 +73,12 @@ fn pick_passer_by(event: PointerEvent) {
 }
 
 fn play(canvas: HTMLCanvasElement) {
+  // The clock ticks only while the village is in sight, and each tick gets a frame of its own.
+  claim before theater.tick(_) { last is_on_screen(canvas) returned true }
+  claim before theater.tick(_) {
+    after theater.tick(_) returned _ { frame.draw called and Window.next_frame called }
+  }
+
   await load_handwriting()
   var easel = Easel.for_canvas(canvas) else return
   var last_frame = await Window.next_frame()
