@@ -15,16 +15,39 @@ pub fn is_tempted(board: Board) -> Bool {
 
 // Her first lap, if the triangle is open.
 pub fn notice_gap(board: Board) -> Trip? {
-  way = (try board.rates()?.opening()).way
+  claim if result is some(trip) {
+    trip.lap == 0
+      and trip.seen_after == board.swaps.size
+      and way_after(board, board.swaps.size) is some(way)
+      and is_suspect(board, trip.opened_by, way)
+  }
+
+  way = try way_after(board, board.swaps.size)
   Trip { opened_by: try widest_push(board, way), seen_after: board.swaps.size, lap: 0 }
 }
 
-// Of the neighbors' swaps since the triangle was last shut, the one that opened it most.
+// Nobody is blamed for a gap unless it has stood open, the same way round, ever since their swap.
+spec fn is_suspect(board: Board, swap: Int, way: Way) -> Bool {
+  0 <= swap < board.swaps.size
+    and board.swaps[swap].deal.reason is :need(_)
+    and every count in swap + 1..board.swaps.size { way_after(board, count) == way }
+}
+
+// The way round that paid after the first `count` swaps, if either did.
+fn way_after(board: Board, count: Int) -> Way? { board.rates_after(count)?.opening()?.way }
+
+// Of the neighbors' swaps since the triangle opened this way, the one that pushed it hardest. One
+// swap can swing it from one way to the other without its ever being shut.
 fn widest_push(board: Board, way: Way) -> Int? {
+  claim if result is some(swap) { is_suspect(board, swap, way) }
+
   var suspects = List<Int>()
   for at, swap in reverse board.swaps {
+    invariant every count in at + 1..board.swaps.size { way_after(board, count) == way }
+    invariant every suspect in suspects { is_suspect(board, suspect, way) }
+
     if swap.deal.reason is :need(_) { suspects.push(at) }
-    if board.rates_after(at)?.opening() is none { break }
+    if way_after(board, at) != way { break }
   }
 
   suspects.max_by(at => push_toward(board, at, way))

@@ -1,9 +1,13 @@
-// A small market for tests to start from.
+// A small market for tests to start from, and a whole village for them to watch.
+import random
 import ./board { Board }
 import ./deals { Deal }
+import ./fortune { Meddle }
 import ./goods { Goods }
 import ./happenings { Happening }
 import ./money { Pair, Price, customary }
+import ./people { Villager }
+import ./village { Village }
 
 pub data Market { board: Board, goods: Goods }
 
@@ -40,5 +44,20 @@ pub fn purchase(happening: Happening, pair: Pair, wares: Int, coins: Int) -> Dea
     price,
     is_buying: true,
     reason: :need(happening),
+  }
+}
+
+// Plays a village, and shows `watch` how it stood before and after each step. `meddling` is the
+// chance that somebody meddles between two steps.
+pub fn play(seed: Int, watch: fn(Village, Village), days: Int = 16, meddling: F64 = 0.0) {
+  var village = Village(seed), rng = random.new(seed)
+  while village.homes.day < days {
+    if rng.chance(meddling) {
+      village.meddle(Meddle.all[rng.below(2)], Villager.all[rng.below(8)])
+    }
+
+    before = copy village
+    village.step()
+    watch(before, village)
   }
 }
