@@ -66,6 +66,8 @@ fn buys(way: Way, pair: Pair) -> Bool { (way == :eggs_first) != (pair == :favor_
 // The three deals of her next lap. She gets the chalked rates the first time round, and worse ones
 // each time after. Returns none if the triangle is shut, or if nobody has the goods.
 pub fn plan_lap(trip: Trip, board: Board, goods: Goods, edit rng: Rng) -> List<Deal>? {
+  claim if result is some(deals) { is_round_trip(deals) and is_affordable(deals, goods) }
+
   var lap = try best_lap(try board.rates())
   if trip.lap > 0 { lap = lap.squeezed() }
   var doors = copy grown_ups
@@ -79,14 +81,34 @@ pub fn plan_lap(trip: Trip, board: Board, goods: Goods, edit rng: Rng) -> List<D
   }
 }
 
+// She starts and ends with buttons, passes on all that she gets in between, and never loses.
+spec fn is_round_trip(deals: [Deal]) -> Bool {
+  [first, second, third] = deals else return false
+  deals.all(deal => deal.visitor == :pip)
+    and first.given().good == :button
+    and second.given() == first.got()
+    and third.given() == second.got()
+    and third.got().good == :button
+    and third.got().count >= first.given().count
+}
+
+// She has the stake, and three different neighbors each have what she'll ask for.
+spec fn is_affordable(deals: [Deal], goods: Goods) -> Bool {
+  [first, second, third] = deals else return false
+  goods.can_pay(:pip, first.given())
+    and deals.all(deal => goods.can_pay(deal.host, deal.got()))
+    and first.host != second.host
+    and second.host != third.host
+    and third.host != first.host
+}
+
 // She sets off only if three different neighbors have the goods, so she's never left holding eggs.
 fn knock_on(doors: [Villager], lap: Lap, trip: Trip, goods: Goods) -> List<Deal>? {
-  if goods.holding(:pip, :button) < lap.stake { return none }
-  legs = route(lap.way).map(pair => {
-    offers = doors.map(host => offer(lap, trip, pair, host))
-    offers.filter(deal => goods.can_pay(deal.host, deal.got()))
-  })
+  proved require lap.stake <= lap.back
+  claim if result is some(deals) { is_round_trip(deals) and is_affordable(deals, goods) }
 
+  if goods.holding(:pip, :button) < lap.stake { return none }
+  legs = route(lap.way).map(pair => offers(doors, lap, trip, pair, goods))
   for first in legs[0] {
     for second in legs[1].filter(deal => deal.host != first.host) {
       third = legs[2].first_where(deal => deal.host != first.host and deal.host != second.host)
@@ -95,6 +117,23 @@ fn knock_on(doors: [Villager], lap: Lap, trip: Trip, goods: Goods) -> List<Deal>
   }
 
   none
+}
+
+// One leg of the lap, at each door where it could be paid for.
+fn offers(doors: [Villager], lap: Lap, trip: Trip, pair: Pair, goods: Goods) -> List<Deal> {
+  claim every deal in result {
+    is_leg(deal, lap, pair) and goods.can_pay(deal.host, deal.got())
+  }
+
+  deals = doors.map(host => offer(lap, trip, pair, host))
+  deals.filter(deal => goods.can_pay(deal.host, deal.got()))
+}
+
+spec fn is_leg(deal: Deal, lap: Lap, pair: Pair) -> Bool {
+  deal.visitor == :pip
+    and deal.pair == pair
+    and deal.price == lap.rates().of_pair(pair)
+    and deal.is_buying == buys(lap.way, pair)
 }
 
 fn offer(lap: Lap, trip: Trip, pair: Pair, host: Villager) -> Deal {

@@ -1,3 +1,4 @@
+import ./buttons { Hop }
 import ./happenings { Happening }
 import ./money { Good }
 import ./samples { Market, cake, leak, opened_market, play, purchase }
@@ -112,6 +113,34 @@ test "she doesn't set off if nobody has the eggs" {
   market.settle(purchase(leak, :favor_in_buttons, 1, 10))
   market.goods.eggs.lose(:hattie, 30, :spoiled)
   expect run(edit market).is_empty()
+}
+
+test "she doesn't set off without the stake" {
+  var market = stocked_market()
+  market.settle(purchase(leak, :favor_in_buttons, 1, 10))
+  kept = each(5, 6)
+  hop = Hop { day: 0, from: :pocket(:pip), to: :pocket(:gran), passage: :gift }
+  market.goods.buttons.move(18 - kept, hop)
+  expect run(edit market).is_empty() == (kept == 5)
+}
+
+test "she asks for less if nobody can pay the chalked rate" {
+  var market = stocked_market()
+  market.settle(purchase(leak, :favor_in_buttons, 1, 10))
+  for who in grown_ups {
+    hop = Hop { day: 0, from: :pocket(who), to: :coat(who), passage: :sewn }
+    market.goods.buttons.move(max(market.goods.holding(who, :button) - 8, 0), hop)
+  }
+
+  // Nobody has more than 8 buttons, so 6 for 10 becomes 7 for 9, and then 7 for 8.
+  expect run(edit market) == [19, 19]
+}
+
+test "it takes a profit of two buttons to make her drop everything" {
+  (buttons, is_worth_it) = each((6, false), (7, false), (8, true))
+  var market = opened_market()
+  market.settle(purchase(leak, :favor_in_buttons, 1, buttons))
+  expect is_tempted(market.board) == is_worth_it
 }
 
 test "she saves the only neighbor who has eggs for the egg deal" (seed: u8) {

@@ -1,5 +1,6 @@
 import ./buttons { gross }
 import ./money { Good, Price }
+import ./samples { play }
 
 // Somebody who can't see the books, and notes down only what the scenes show.
 type Onlooker {
@@ -129,6 +130,41 @@ test "Pip never lets an open triangle go unnoticed until evening" {
       expect noticed_on == village.homes.day or village.board.rates()?.gape() == 0
     }
   }
+}
+
+test "left alone, Pip runs once a day at most, so a later gap stays open overnight" {
+  var days_run = List<Int>(), was_shut = false, reopened = 0
+  play(each(0..8), days: 32, (_, village) => {
+    is_shut = village.board.rates()?.gape() == 0
+    match village.scene {
+      :dawn(_) => was_shut = false
+      :pip_notices => {
+        expect not days_run.has(village.homes.day)
+        days_run.push(village.homes.day)
+      }
+      :pip_rests(_) => was_shut = is_shut
+      :supper(_) if was_shut and not is_shut => reopened += 1
+      else => {}
+    }
+  })
+
+  expect reopened > 0
+}
+
+test "meddling brings Pip out again on the same day, if a lap would make two buttons" {
+  var outcomes = List<Bool>()
+  for seed in 0..12 {
+    var village = Village(seed)
+    while village.scene is not :pip_rests(_) { village.step() }
+    village.meddle(:lend_hen, :wren)
+    while village.scene is not :swap(_) { village.step() }
+    is_tempted = pip.is_tempted(village.board)
+    village.step()
+    expect (village.scene == :pip_notices) == is_tempted
+    outcomes.push_unique(is_tempted)
+  }
+
+  expect outcomes.size == 2
 }
 
 test "harvest night yanks every debtor, and leaves no strings" {
