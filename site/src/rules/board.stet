@@ -2,7 +2,7 @@
 import ./calendar { Day }
 import ./deals { Deal }
 import ./goods { Goods }
-import ./happenings { Happening }
+import ./happenings { Happening, Incident }
 import ./money { Good, Pair, Price }
 import ./people { Villager }
 import ./triangle { Rates }
@@ -24,7 +24,11 @@ fn is_traceable(deal: Deal, earlier: [Swap]) -> Bool {
 pub fn Board.new() -> Board { Board {} }
 
 // A rate is the price of the pair's latest swap, and until there's been one, there's no rate.
-pub fn Board.rate(self, pair: Pair) -> Price? { @rate_after(pair, @swaps.size) }
+pub fn Board.rate(self, pair: Pair) -> Price? {
+  claim result == @swaps.last_where(swap => swap.deal.pair == pair)?.deal.price
+
+  @rate_after(pair, @swaps.size)
+}
 
 // The rate as it stood after the first `count` swaps.
 pub fn Board.rate_after(self, pair: Pair, count: Int) -> Price? {
@@ -41,7 +45,16 @@ pub fn Board.rate_after(self, pair: Pair, count: Int) -> Price? {
   @swaps[latest].deal.price
 }
 
-pub fn Board.rates(self) -> Rates? { @rates_after(@swaps.size) }
+pub fn Board.rates(self) -> Rates? {
+  claim (result is none) == any pair: Pair { @rate(pair) is none }
+  claim if result is some(rates) {
+    @rate(:egg_in_buttons) == rates.egg_in_buttons
+      and @rate(:favor_in_eggs) == rates.favor_in_eggs
+      and @rate(:favor_in_buttons) == rates.favor_in_buttons
+  }
+
+  @rates_after(@swaps.size)
+}
 
 pub fn Board.rates_after(self, count: Int) -> Rates? {
   require 0 <= count <= @swaps.size
@@ -59,8 +72,19 @@ pub fn Board.rates_after(self, count: Int) -> Rates? {
 
 // Whether the deal has a cause, and would move its rate only the way that the cause pushes.
 pub fn Board.warrants(self, deal: Deal) -> Bool {
+  // A want never makes its good cheaper, and a glut never makes it dearer.
+  claim if result and deal.reason is :need(happening) and @rate(deal.pair) is some(chalked) {
+    happening.who == deal.visitor and is_pushed_by(happening.incident, deal, chalked)
+  }
+
   if @rate(deal.pair) is some(chalked) and not deal.gives_way_on(chalked) { return false }
   is_traceable(deal, @swaps)
+}
+
+spec fn is_pushed_by(incident: Incident, deal: Deal, chalked: Price) -> Bool {
+  rise = deal.price.coins * chalked.wares - chalked.coins * deal.price.wares
+  push = if incident.wants_more { rise } else { -rise }
+  (incident.good == deal.pair.ware and push >= 0) or (incident.good == deal.pair.coin and push <= 0)
 }
 
 // This is the only way to write on the board, and the goods really change hands.
@@ -80,6 +104,12 @@ pub fn Board.settle(edit self, edit goods: Goods, deal: Deal, day: Day) {
 
 // Whether this swap changed a rate that was already chalked up.
 pub fn Board.is_swing(self, swap: Int) -> Bool {
+  require 0 <= swap < @swaps.size
+  spec price = @swaps[swap].deal.price
+  claim result
+    == (@rate_after(@swaps[swap].deal.pair, swap) is some(chalked)
+      and chalked.coins * price.wares != price.coins * chalked.wares)
+
   deal = @swaps[swap].deal
   @rate_after(deal.pair, swap) is some(before) and before.differs_from(deal.price)
 }
@@ -88,6 +118,13 @@ pub fn Board.is_swing(self, swap: Int) -> Bool {
 pub fn Board.cause_of(self, swap: Int) -> Happening? {
   require 0 <= swap < @swaps.size
   claim if @is_swing(swap) { result is not none }
+  claim match @swaps[swap].deal.reason {
+    :custom => result is none
+    :need(own) => result == own
+    :round_trip(trip) => trip.opened_by < swap
+      and @swaps[trip.opened_by].deal.reason is :need(first)
+      and result == first
+  }
 
   origin = if @swaps[swap].deal.reason is :round_trip(trip) { trip.opened_by } else { swap }
   :need(happening) = @swaps[origin].deal.reason else return none
@@ -96,6 +133,11 @@ pub fn Board.cause_of(self, swap: Int) -> Happening? {
 
 // The swaps that first set a pair's rate and then moved it, oldest first.
 pub fn Board.moves(self, pair: Pair) -> List<Int> {
+  // No swing is left out, so each of them has a strip.
+  claim every at in 0..@swaps.size {
+    if @swaps[at].deal.pair == pair and @is_swing(at) { result.has(at) }
+  }
+
   var moves = List<Int>()
   for at, swap in @swaps {
     if swap.deal.pair == pair and (moves.is_empty() or @is_swing(at)) { moves.push(at) }

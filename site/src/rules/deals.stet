@@ -48,12 +48,13 @@ pub fn Deal.answers(self, happening: Happening) -> Bool {
   happening.who == @visitor and lot.good == happening.incident.good
 }
 
-// How much of a good the visitor gains, which is negative for what they pay.
+// How much of a good the visitor gains, which is negative for what they pay. It's read straight
+// from the price that's chalked up, and not from the lots that the code hands over.
 pub spec fn Deal.gain(self, good: Good) -> Int {
-  if good == @got().good {
-    @got().count
-  } else if good == @given().good {
-    -@given().count
+  if good == @pair.ware {
+    if @is_buying { @price.wares } else { -@price.wares }
+  } else if good == @pair.coin {
+    if @is_buying { -@price.coins } else { @price.coins }
   } else {
     0
   }

@@ -15,11 +15,20 @@ pub fn Lap.rates(self) -> Rates {
   }
 }
 
+// She pays no less than the rates ask, and gets no more than they offer.
+pub spec fn Lap.is_within(self, rates: Rates) -> Bool {
+  (egg, favor) = (rates.egg_in_buttons, rates.favor_in_buttons)
+  @eggs * rates.favor_in_eggs.wares == rates.favor_in_eggs.coins and match @way {
+    :eggs_first => @stake * egg.wares >= @eggs * egg.coins and @back * favor.wares <= favor.coins
+    :favor_first => @stake * favor.wares >= favor.coins and @back * egg.wares <= @eggs * egg.coins
+  }
+}
+
 // The lap at the chalked rates, with any fraction of a button going to the neighbors.
 pub fn best_lap(rates: Rates) -> Lap? {
   require rates.favor_in_eggs.wares == 1 and rates.favor_in_buttons.wares == 1
   claim if rates.gape() == 0 { result is none }
-  claim if result is some(lap) { lap.stake <= lap.back }
+  claim if result is some(lap) { lap.stake <= lap.back and lap.is_within(rates) }
 
   way = (try rates.opening()).way
   eggs = rates.favor_in_eggs.coins

@@ -67,12 +67,20 @@ fn buys(way: Way, pair: Pair) -> Bool { (way == :eggs_first) != (pair == :favor_
 // each time after. Returns none if the triangle is shut, or if nobody has the goods.
 pub fn plan_lap(trip: Trip, board: Board, goods: Goods, edit rng: Rng) -> List<Deal>? {
   claim if result is some(deals) { is_round_trip(deals) and is_affordable(deals, goods) }
+  claim if result is some(deals) {
+    every deal in deals {
+      board.rate(deal.pair) is some(chalked) and deal.gives_way_on(chalked)
+    }
+  }
 
-  var lap = try best_lap(try board.rates())
+  rates = try board.rates()
+  var lap = try best_lap(rates)
   if trip.lap > 0 { lap = lap.squeezed() }
   var doors = copy grown_ups
   rng.shuffle(edit doors)
   loop {
+    invariant lap.is_within(rates)
+
     if knock_on(doors, lap, trip, goods) is some(deals) { return deals }
     if lap.back == lap.stake { return none }
 
@@ -106,6 +114,9 @@ spec fn is_affordable(deals: [Deal], goods: Goods) -> Bool {
 fn knock_on(doors: [Villager], lap: Lap, trip: Trip, goods: Goods) -> List<Deal>? {
   proved require lap.stake <= lap.back
   claim if result is some(deals) { is_round_trip(deals) and is_affordable(deals, goods) }
+  claim if result is some(deals) {
+    every deal in deals { is_leg(deal, lap, deal.pair) }
+  }
 
   if goods.holding(:pip, :button) < lap.stake { return none }
   legs = route(lap.way).map(pair => offers(doors, lap, trip, pair, goods))

@@ -67,4 +67,9 @@ pub proof fn closes_exactly_at_break_even(
   claim (rates.gape() == 0) == (back == stake)
   claim (rates.opening()?.way == Way.eggs_first) == (back > stake)
   claim (rates.opening()?.way == Way.favor_first) == (back < stake)
+
+  // The profit that's reported is theirs, in proportion.
+  claim if rates.opening() is some(opening) {
+    opening.back * min(stake, back) == opening.stake * max(stake, back)
+  }
 }
