@@ -68,7 +68,10 @@ pub fn Buttons.move(edit self, count: Int, hop: Hop) {
     @count(place) == old @count(place) + count * change_at(place, hop)
   }
 
+  claim every id in 0..gross { stays_or_hops(old @all[id], @all[id], hop) }
+
   for moved in 0..count {
+    invariant every id in 0..gross { stays_or_hops(old @all[id], @all[id], hop) }
     invariant every place: Place {
       @count(place) == old @count(place) + moved * change_at(place, hop)
     }
@@ -81,9 +84,15 @@ pub spec fn change_at(place: Place, hop: Hop) -> Int {
   if place == hop.to { 1 } else if place == hop.from { -1 } else { 0 }
 }
 
+// A button that moves has that very hop added to its trail, and loses none of its past.
+spec fn stays_or_hops(before: Button, after: Button, hop: Hop) -> Bool {
+  after == before or (before.place == hop.from and after.trail == before.trail + [hop])
+}
+
 fn Buttons.move_one(edit self, hop: Hop) {
   proved require hop.from != hop.to and @count(hop.from) > 0
   claim every place: Place { @count(place) == old @count(place) + change_at(place, hop) }
+  claim every other in 0..gross { stays_or_hops(old @all[other], @all[other], hop) }
 
   id = @longest_at(hop.from) else panic("a place that has buttons has a first one")
   @all[id].travel(hop)

@@ -26,6 +26,21 @@ pub fn Eggs.count_laid_by(self, who: Villager, day: Int) -> Int {
   @fresh.count(egg => egg.holder == who and egg.laid_on <= day)
 }
 
+pub spec fn Eggs.lost_to(self, fate: Fate) -> Int {
+  match fate {
+    :eaten => @eaten
+    :spoiled => @spoiled
+    :hatched => @hatched
+    :broken => @broken
+  }
+}
+
+// Whether no egg has been laid since `earlier`, and any that have gone are under this heading.
+pub spec fn Eggs.has_lost_only(self, fate: Fate?, earlier: Eggs) -> Bool {
+  @laid == earlier.laid
+    and every other: Fate { other == fate or @lost_to(other) == earlier.lost_to(other) }
+}
+
 pub fn Eggs.lay(edit self, holder: Villager, count: Size, today: Day) {
   claim @laid == old @laid + count
 
@@ -50,6 +65,7 @@ pub fn Eggs.hand_over(edit self, from: Villager, to: Villager, count: Int) {
 pub fn Eggs.lose(edit self, holder: Villager, count: Int, fate: Fate) {
   require 0 <= count <= @count(holder)
   claim @laid == old @laid
+  claim @has_lost_only(fate, old self)
   claim every who: Villager {
     @count(who) == old @count(who) - (if who == holder { count } else { 0 })
   }

@@ -1,8 +1,10 @@
 // How each incident comes about, and what it does to somebody's goods.
 import random { Rng }
 import ./calendar { Feast, feast_on }
+import ./eggs { Fate }
 import ./happenings { Happening, Incident }
 import ./homes { Hen, Homes, summer_coat, whoever_has_most, winter_coat }
+import ./money { Good }
 import ./people { Villager, grown_ups }
 
 const fewest_hens = 6
@@ -33,8 +35,38 @@ pub fn chances(feast: Feast) -> List<Incident> {
   (any_day + in_season).filter(incident => incident != headline(feast))
 }
 
+// The heading that the books put an incident's lost eggs under.
+spec fn heading(incident: Incident) -> Fate? {
+  match incident {
+    :spoiled | :turning => Fate.spoiled
+    :hatched => Fate.hatched
+    :tripped => Fate.broken
+    else => none
+  }
+}
+
+// Whether the number in the news is the one that its subject really lost, gained or has.
+spec fn is_true_news(news: Happening, before: Homes, after: Homes) -> Bool {
+  (who, count) = (news.who, news.count)
+  match news.incident {
+    :spoiled | :turning | :hatched | :tripped => after.basket(who) == before.basket(who) - count
+    :lent_hen => after.basket(who) == before.basket(who) + count
+    :glut | :heat => after.basket(who) == count
+    :frost | :magpie => after.pocket(who) == before.pocket(who) - count
+    :thaw | :wager | :gift | :snipped | :shivering =>
+      after.pocket(who) == before.pocket(who) + count
+    :tangled => after.goods.favors.held_by(who) == count
+    :fox => after.hens.size == before.hens.size - count
+    :cake | :sniffles | :leak | :goat | :ripe | :snowed_in | :idle => count == 0
+  }
+}
+
 // Makes the incident happen to somebody. Returns none, and changes nothing, if it fits nobody.
 pub fn befall(incident: Incident, edit homes: Homes, edit rng: Rng) -> Happening? {
+  claim homes.goods.eggs.has_lost_only(heading(incident), old homes.goods.eggs)
+  claim if result is some(news) { heading(news.incident) == heading(incident) }
+  claim if result is some(news) { is_true_news(news, old homes, homes) }
+
   anyone = grown_ups[rng.below(grown_ups.size)]
   outcome: Outcome? = match incident {
     :spoiled | :turning => spoil(edit homes)
@@ -75,9 +107,21 @@ table days_that_eggs_keep(feast: Feast) -> Int {
 
 // Every stale egg in the village goes off, and the news is about whoever lost most.
 fn spoil(edit homes: Homes) -> Outcome? {
+  claim if result is some(loss) {
+    homes.basket(loss.who) == (old homes).basket(loss.who) - loss.count
+  }
+
   too_old = homes.day - days_that_eggs_keep(feast_on(homes.day))
   stale = Villager.all.map(who => homes.goods.eggs.count_laid_by(who, too_old))
-  for who in Villager.all { homes.goods.eggs.lose(who, stale[Int(who)], :spoiled) }
+  for at, who in Villager.all {
+    invariant every other: Villager {
+      homes.basket(other)
+        == old homes.basket(other) - (if Int(other) < at { stale[Int(other)] } else { 0 })
+    }
+
+    homes.goods.eggs.lose(who, stale[Int(who)], :spoiled)
+  }
+
   leader(1, who => stale[Int(who)])
 }
 
@@ -111,8 +155,20 @@ fn trip(edit homes: Homes, edit rng: Rng) -> Outcome? {
 
 // Everyone sews, and the news is about the one who has least left to spend.
 fn button_up(edit homes: Homes) -> Outcome? {
+  claim if result is some(sewer) {
+    homes.pocket(sewer.who) == (old homes).pocket(sewer.who) - sewer.count
+  }
+
   var sewers = List<Outcome>()
-  for who in grown_ups {
+  for at, who in grown_ups {
+    invariant every other: Villager {
+      Int(other) < at or homes.pocket(other) == old homes.pocket(other)
+    }
+
+    invariant every sewer in sewers {
+      Int(sewer.who) < at and homes.pocket(sewer.who) == (old homes).pocket(sewer.who) - sewer.count
+    }
+
     count = homes.sew_up_to(who, winter_coat(homes.day))
     if count > 0 { sewers.push(Outcome { who, count }) }
   }
@@ -121,8 +177,18 @@ fn button_up(edit homes: Homes) -> Outcome? {
 }
 
 fn unbutton(edit homes: Homes, first: Villager) -> Outcome? {
+  proved require first != :pip
+  claim if result is some(gain) {
+    homes.pocket(gain.who) == (old homes).pocket(gain.who) + gain.count
+  }
+
   spare = Villager.all.map(who => max(homes.coat(who) - summer_coat, 0))
-  for who in grown_ups {
+  for at, who in grown_ups {
+    invariant every other: Villager {
+      homes.pocket(other)
+        == old homes.pocket(other) + (if Int(other) < at { spare[Int(other)] } else { 0 })
+    }
+
     homes.move_buttons(spare[Int(who)], :coat(who), :pocket(who), :unpicked)
   }
 
@@ -162,6 +228,14 @@ pub fn can_meddle(homes: Homes, meddle: Meddle, who: Villager) -> Bool {
 
 // Meddling only ever adds to what somebody can spend, so it can't upset a deal that's under way.
 pub fn interfere(edit homes: Homes, meddle: Meddle, who: Villager) -> Happening? {
+  claim every anyone: Villager {
+    every good: Good {
+      homes.goods.holding(anyone, good) >= old homes.goods.holding(anyone, good)
+    }
+  }
+
+  claim if result is some(news) { news.who == who and is_true_news(news, old homes, homes) }
+
   if not can_meddle(homes, meddle, who) { return none }
   day = homes.day
   match meddle {

@@ -36,6 +36,26 @@ test "an egg that hatches becomes a chick" {
   expect homes.hens.last() == Hen { keeper: news.who, plumage: :chick }
 }
 
+test "only a debtor trips, and the eggs that they drop are counted as broken" {
+  var homes = Homes()
+  expect strike(:tripped, edit homes) is none
+  (extra, dropped) = each((0, 2), (5, 4))
+  homes.goods.favors.pay(:wren, :gran)
+  homes.goods.eggs.lay(:wren, extra, 0)
+  expect strike(:tripped, edit homes)
+    == Happening { day: 0, who: :wren, incident: :tripped, count: dropped }
+  eggs = homes.goods.eggs
+  expect (eggs.eaten, eggs.spoiled, eggs.hatched, eggs.broken) == (0, 0, 0, dropped)
+}
+
+test "a magpie or a wager takes a third of the fullest pocket to the emptiest" {
+  (incident, who) = each((Incident.magpie, Villager.gran), (Incident.wager, Villager.wren))
+  var homes = Homes()
+  homes.move_buttons(8, :pocket(:wren), :pocket(:gran), :gift)
+  expect strike(incident, edit homes) == Happening { day: 0, who, incident, count: 6 }
+  expect homes.pocket(:gran) == 14 and homes.pocket(:wren) == 10
+}
+
 test "the fox never takes the last six hens" {
   var homes = Homes()
   expect strike(:fox, edit homes)?.who == Villager.hattie

@@ -89,6 +89,8 @@ fn clutch(day: Day, perch: Int) -> Size {
 
 // Everyone who has an egg eats one. Returns how many did.
 pub fn Homes.eat_supper(edit self) -> Int {
+  claim @goods.eggs.has_lost_only(:eaten, old @goods.eggs)
+
   diners = grown_ups.filter(who => @basket(who) > 0)
   for who in diners { @goods.eggs.lose(who, 1, :eaten) }
   diners.size
