@@ -1,5 +1,6 @@
+import ../rules/favors { Favors }
 import ../rules/happenings { Happening }
-import ../rules/samples { cake, opened_market, purchase }
+import ../rules/samples { cake, leak, opened_market, purchase }
 
 test "a swap's caption says who gave what, and which way the rate went" {
   var market = opened_market()
@@ -50,4 +51,22 @@ test "a keen seller's caption says that the rate falls" {
   market.settle(deal)
   expect handover(deal) == "Wren gives Hattie a favor for 4 buttons."
   expect effect(market.board, 3) == "The rate falls from 6 to 4 buttons to the favor."
+}
+
+test "when Pip gives up, the caption doesn't call the triangle shut" {
+  var market = opened_market()
+  expect pips_day(market.board, 1)
+    == "Snap! That lap broke even, so the triangle is shut. Pip is 1 button richer."
+  market.settle(purchase(leak, :favor_in_buttons, 1, 7))
+  expect pips_day(market.board, 0)
+    == "There aren't the goods for a lap, so the triangle stays open. Pip makes nothing this time."
+}
+
+test "a yank's caption has the holder pulling, and the debtors out of bed" {
+  var favors = Favors()
+  favors.pay(:bram, :wren)
+  favors.pay(:gran, :wren)
+  favors.pay(:bram, :wren)
+  expect yank(favors.strings)
+    == "Wren calls in 3 favors, and yanks Bram and Gran out of bed to bring in the harvest!"
 }

@@ -25,6 +25,18 @@ pub fn title(board: Board, swap: Int) -> Text {
 }
 
 pub fn panels(board: Board, swap: Int) -> List<Panel> {
+  require 0 <= swap < board.swaps.size
+  spec made = board.swaps[swap].deal
+
+  // A swing's strip opens with its cause, and every strip ends with the old rate and the new one.
+  claim if board.is_swing(swap) {
+    board.cause_of(swap) is some(cause) and result[0].drawing == :incident(cause)
+  }
+
+  claim result[result.size - 1].drawing
+    == :rate(made.pair, board.rate_after(made.pair, swap), made.price)
+  claim if made.reason is :round_trip(trip) { is_gap_seen(result[2].drawing, board, trip) }
+
   deal = board.swaps[swap].deal
   before = board.rate_after(deal.pair, swap)
   story: List<Panel> = match deal.reason {
@@ -57,6 +69,11 @@ fn wish(happening: Happening) -> Panel {
     drawing: :wish(happening),
     caption: "So {happening.who.title} is in a hurry to {urge} {goods}, and it shows.",
   }
+}
+
+// Whether this is a drawing of an open triangle, just as wide as Pip saw it.
+spec fn is_gap_seen(drawing: Drawing, board: Board, trip: Trip) -> Bool {
+  drawing is :gap(gape) and gape > 0 and board.rates_after(trip.seen_after)?.gape() == gape
 }
 
 fn how_the_gap_opened(board: Board, trip: Trip) -> List<Panel> {
