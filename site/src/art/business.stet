@@ -58,6 +58,9 @@ fn haggling(marker: Marker, show: Show, actors: [Actor], deal: Deal) {
 }
 
 fn swapping(marker: Marker, show: Show, actors: [Actor], number: Int) {
+  spec made = show.village.board.swaps[number].deal
+  claim toss(lot: made.given()) called and toss(lot: made.got()) called
+
   village = show.village
   deal = village.board.swaps[number].deal
   visitor = whereabouts(actors, deal.visitor).moved(0, -40)

@@ -14,6 +14,12 @@ import ../stage/cast
 import ../stage/show { Show }
 
 pub fn draw(steady: Marker, show: Show, followed: ButtonId?) {
+  claim square.triangle called and business.draw called and yards.slack_strings called
+  claim before square.triangle(_, board, _, _) { board == show.village.board }
+  claim before yards.slack_strings(_, favors, _) {
+    favors == show.village.homes.goods.favors.strings
+  }
+
   marker = Marker { ..steady, tremor: (show.clock * 4.0).floor().floor_mod(3.0) }
   village = show.village
   actors = cast.actors(show)

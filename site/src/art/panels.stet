@@ -14,6 +14,7 @@ import ../rules/calendar { Day, feast_on }
 import ../rules/deals { Deal }
 import ../rules/money { Lot, Pair, Price }
 import ../stage/cast { Actor, Mood, reaction }
+import ../stage/jaws
 import ../words/gossip
 import ../words/narrator
 import ../words/strip { Drawing }
@@ -23,6 +24,17 @@ const side = 300.0
 const ground = 282.0
 
 pub fn paint(canvas: HTMLCanvasElement, drawing: Drawing, day: Day) {
+  claim before jaws.tips(gape) { drawing == :gap(gape) }
+  claim before square.placard(_, pair, price, is_fresh) {
+    drawing is :rate(moved, was, now)
+      and pair == moved
+      and if is_fresh { price == now } else { price == was }
+  }
+
+  claim before passing(_, lot, direction) {
+    drawing is :haggle(deal, _) and lot == if direction > 0.0 { deal.given() } else { deal.got() }
+  }
+
   marker = Marker.for_canvas(canvas) else return
   marker.at(Point(0, 0), size: F64(canvas.width) / side, () => {
     marker.box(-9, -9, side + 9.0, side + 9.0, paper, width: 0)

@@ -17,6 +17,19 @@ pub table ink_of(pair: Pair) -> Literal {
 
 // The jaws jump, and don't glide, so that no frame shows them shut while a round trip would pay.
 pub fn triangle(marker: Marker, board: Board, just_swapped: Pair?, clock: F64) {
+  // The sides run to tips that were placed by the board's own angle, however small that is.
+  claim before jaws.tips(gape) { gape == (board.rates()?.gape() else 0) }
+  claim before side(_, from, to, _) {
+    last jaws.tips returned tips
+      and any pair: Pair { identical((from, to), ends(pair, tips.0, tips.1)) }
+  }
+
+  // The teeth, the figures, the arrows and the cards all go by the same board.
+  claim before mouth(_, _, _, shown) { shown == board.rates()?.opening() }
+  claim before corners(_, _, _, shown) { shown == board.rates()?.opening() }
+  claim before going(way, _, _) { way == board.rates()?.opening()?.way }
+  claim before placard(_, pair, price, _) { price == board.rate(pair) }
+
   rates = board.rates()
   opening = rates?.opening()
   (left, right) = jaws.tips(rates?.gape() else 0)
@@ -120,18 +133,18 @@ fn corners(marker: Marker, left: Point, right: Point, opening: Opening?) {
   }
 
   // The buttons sit on the outsides of the jaws, so that they can't hide a narrow gap.
-  (stake, back) = amounts.per_favor(open)
-  (start, _) = going(open.way, left, right)
-  for (tip, outward) in [(left, -1.0), (right, 1.0)] {
+  (on_left, on_right) = tip_labels(open)
+  for (tip, outward, label) in [(left, -1.0, on_left), (right, 1.0, on_right)] {
     marker.at(tip.moved(outward * 16.0, -4), () => emblem(marker, :button), size: 1.6)
-    marker.write(
-      if tip == start { "{stake} in" } else { "{back} out" },
-      tip.x + outward * 80.0,
-      tip.y,
-      24,
-      has_halo: true,
-    )
+    marker.write(label, tip.x + outward * 80.0, tip.y, 24, has_halo: true)
   }
+}
+
+// What's written by the left jaw, which leads to eggs, and by the right one.
+fn tip_labels(opening: Opening) -> (Text, Text) {
+  (stake, back) = amounts.per_favor(opening)
+  (start, end) = ("{stake} in", "{back} out")
+  if opening.way == :eggs_first { (start, end) } else { (end, start) }
 }
 
 // A rate, written on a card that's about 150 across and 66 down.
@@ -149,4 +162,10 @@ test "the arrows lead from buttons to whatever is bought first" {
   (eggs, favors) = (ends(:egg_in_buttons, left, right), ends(:favor_in_buttons, left, right))
   expect going(:eggs_first, eggs.0, eggs.1) == (left, egg_corner)
   expect going(:favor_first, favors.0, favors.1) == (right, favor_corner)
+}
+
+test "the stake goes in at the jaw where the arrows start" {
+  opening = Opening { way: :eggs_first, stake: 18, back: 21, favors: 3 }
+  expect tip_labels(opening) == ("6 in", "7 out")
+  expect tip_labels(Opening { ..opening, way: :favor_first }) == ("7 out", "6 in")
 }

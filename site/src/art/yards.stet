@@ -15,6 +15,12 @@ import ../stage/plan
 import ../words/button_box { look_of }
 
 pub fn yard(marker: Marker, homes: Homes, who: Villager, clock: F64) {
+  claim before tally(_, buttons, eggs) {
+    buttons == homes.pocket(who) and eggs == homes.basket(who)
+  }
+
+  claim before basket(_, eggs) { eggs == homes.basket(who) }
+
   house = plan.house(who)
   marker.at(house.moved(plan.inward(house) * -88.0, -4), () => {
     if who == :pip {
@@ -75,6 +81,8 @@ fn jar(marker: Marker, buttons: [ButtonId]) {
 
 // Slack strings lie round the edge of the square, each in its debtor's color.
 pub fn slack_strings(marker: Marker, favors: [Favor], actors: [Actor]) {
+  claim wool.calls.size == favors.size
+
   for at, favor in favors {
     (from, to) = (whereabouts(actors, favor.debtor), whereabouts(actors, favor.holder))
     path = List.filled_by(15, step => slack_point(from, to, F64(step) / 14.0, at))

@@ -1,5 +1,5 @@
 import test_tabs { css, wait }
-import ../visits { caption, rates, visit, watch_until }
+import ../visits { caption, has_jaws_at, rates, visit, watch_until }
 
 with test_tabs
 
@@ -40,4 +40,18 @@ test "clicking a rate unfolds its last move, and the earlier ones are a step awa
 
   tab.click("Earlier")
   expect tab.is_visible("How it came to be 6 buttons to the favor") and tab.is_disabled("Earlier")
+}
+
+test "under the words about a gaping triangle, it's drawn as wide as Pip saw it" {
+  set_time_limit(120s)
+  tab = visit()
+  watch_until(tab, "Snap!")
+  tab.click("Why so many buttons to the favor?")
+  panel = css("figure:nth-child(3) canvas")
+  scale = tab.bounding_box(panel).width / 300.0
+  drawn = [0.0, 3.0, 6.0, 9.0, 12.0].filter(angle => has_jaws_at(angle, spot => {
+    tab.color_at(panel, (spot.x * 0.6 - 160.0) * scale, (spot.y * 0.6 - 74.0) * scale)
+  }))
+
+  expect drawn == [9.0]
 }

@@ -2,7 +2,7 @@ import test_tabs { BrowserTab, css, wait }
 import ../point { Point }
 import ../rules/money { Pair }
 import ../stage/jaws
-import ../visits { caption, ink_at, visit, watch_until }
+import ../visits { caption, has_jaws_at, ink_at, visit, watch_until }
 
 with test_tabs
 
@@ -63,6 +63,16 @@ test "the triangle gapes when a swap opens it, and is shut again by Pip" {
   expect not is_drawn_shut(tab)
   watch_until(tab, "Snap!")
   expect is_drawn_shut(tab)
+}
+
+test "the jaws close by degrees, and are still apart at 6 buttons in and 7 out" {
+  set_time_limit(120s)
+  tab = visit()
+  for (words, gape) in [("It thaws!", 0.0), ("Pip squints", 9.0), ("Lap 3", 6.0), ("Snap!", 0.0)] {
+    watch_until(tab, words)
+    angles = [0.0, 3.0, 6.0, 9.0, 12.0]
+    expect angles.filter(angle => has_jaws_at(angle, spot => ink_at(tab, spot.x, spot.y))) == [gape]
+  }
 }
 
 // Which of some points in a line are under black ink.
