@@ -1,5 +1,10 @@
-import test_tabs { becomes_true, css, open_blank_tab, wait }
+import test_tabs { BrowserTab, becomes_true, css, open_blank_tab, wait }
+import ./rules/board { Board }
+import ./rules/money { Pair }
 import ./visits { caption, rates, visit, watch_until }
+import ./words/amounts
+import ./words/strip
+import ./words/travels
 
 with test_tabs
 
@@ -45,6 +50,57 @@ test "hurrying stops at the dawn of the chosen day" {
   expect becomes_true(20s, () => tab.texts(css("[aria-current]")) == ["Hatching Day"])
   wait(2s)
   expect caption(tab) == "Hatching Day. The hens lay 14 eggs."
+}
+
+test "after hurrying for nearly two years, the page agrees with the same village played off it" {
+  set_time_limit(5m)
+  tab = visit()
+  tab.click("Follow the cherry circle button with 2 holes")
+  for feast in ["Lantern Night", "Deep Snow"] {
+    tab.click(feast)
+    expect becomes_true(3m, () => tab.texts(css("[aria-current]")) == [feast])
+  }
+
+  tab.click("Pause")
+  var village = Village(4)
+  while village.homes.day < 14 { village.step() }
+  expect caption(tab) == narrator.caption(village)
+  expect rates(tab) == Pair.all.map(pair => amounts.rate(pair, village.board.rate(pair)))
+  expect tab.texts(css(".verdict")) == [amounts.verdict(village.board.rates())]
+  check_trail(tab, village)
+  expect Pair.all.any(pair => village.board.moves(pair).size > 30)
+  for pair in Pair.all { check_comic(tab, village.board, pair) }
+  check_eggs(tab, village)
+}
+
+fn check_trail(tab: BrowserTab, village: Village) {
+  newest_first = village.homes.goods.buttons.all[0].trail.reversed()
+  expect tab.texts(css(".trail span")) == newest_first.map(hop => travels.tale(hop, village.board))
+  expect tab.texts(css(".trail small")) == newest_first.map(hop => amounts.date(hop.day))
+}
+
+// The chart has room for the last thirty moves, and its first dot leads to the oldest of those.
+fn check_comic(tab: BrowserTab, board: Board, pair: Pair) {
+  moves = board.moves(pair).last_items(30).list()
+  tab.click(css(".why", showing: amounts.rate(pair, board.rate(pair))))
+  expect tab.texts(css(".comic h2")) == [strip.title(board, moves[moves.size - 1])]
+  expect tab.texts(css(".chart text"))
+    == moves.map(swap => amounts.figure(board.swaps[swap].deal.price))
+  tab.click(css(".chart g:first-of-type circle"))
+  expect tab.texts(css("figcaption")) == strip.panels(board, moves[0]).map(panel => panel.caption)
+  expect tab.texts(css(".comic .date")) == [amounts.date(board.swaps[moves[0]].day)]
+  tab.click("Close")
+}
+
+fn check_eggs(tab: BrowserTab, village: Village) {
+  eggs = village.homes.goods.eggs
+
+  // The figures all differ by now, so no two could be mixed up unseen.
+  expect Set.of([0, eggs.fresh.size, eggs.eaten, eggs.spoiled, eggs.hatched, eggs.broken]).size == 6
+  tab.click("The books")
+  expect tab.texts(css(".sums dd"))[1]
+    == "{eggs.fresh.size} in baskets + {eggs.eaten} eaten + {eggs.spoiled} spoiled + "
+      + "{eggs.hatched} hatched + {eggs.broken} broken = {eggs.laid} laid"
 }
 
 test "a new village starts blank, but only if you're sure" {

@@ -86,6 +86,24 @@ test "meddling is told in the order that it was done, after the opening swaps" {
   expect told == [:wren, :gran] and village.board.cause_of(3)?.incident == Incident.lent_hen
 }
 
+test "whenever you meddle, it's told once, and before the next supper" {
+  var village = Village(each(0..3)), rng = random.new(1), waiting = List<Happening>()
+  while village.homes.day < 16 {
+    if rng.chance(0.2)
+        and village.meddle(Meddle.all[rng.below(2)], Villager.all[rng.below(8)]) is some(deed) {
+      waiting.push(deed)
+    }
+
+    village.step()
+    if village.scene is :news(news) and news.incident is :lent_hen | :snipped | :shivering {
+      expect waiting.remove(0) == news
+    }
+
+    expect village.untold() == waiting
+    if village.scene is :supper(_) { expect waiting.is_empty() }
+  }
+}
+
 test "there are three hens to lend, and they come home after two nights" {
   var village = Village(1)
   expect village.meddle(:lend_hen, :pip) is none
