@@ -4,7 +4,6 @@ import ./bubbles { speech }
 import ./coinage
 import ./marker { Marker }
 import ./props
-import ../point { Point }
 import ../rules/buttons { ButtonId }
 import ../rules/deals { Deal }
 import ../rules/money { Lot }
@@ -59,15 +58,14 @@ fn haggling(marker: Marker, show: Show, actors: [Actor], deal: Deal) {
 
 fn swapping(marker: Marker, show: Show, actors: [Actor], number: Int) {
   spec made = show.village.board.swaps[number].deal
-  claim toss(lot: made.given()) called and toss(lot: made.got()) called
+  claim toss(lot: made.given(), giver: made.visitor, taker: made.host) called
+  claim toss(lot: made.got(), giver: made.host, taker: made.visitor) called
 
   village = show.village
   deal = village.board.swaps[number].deal
-  visitor = whereabouts(actors, deal.visitor).moved(0, -40)
-  host = whereabouts(actors, deal.host).moved(0, -40)
   buttons = village.homes.goods.buttons.swapped_in(number)
-  toss(marker, deal.given(), buttons, visitor, host, -85, show.progress())
-  toss(marker, deal.got(), buttons, host, visitor, 42, show.progress())
+  toss(marker, deal.given(), buttons, actors, deal.visitor, deal.host, -85, show.progress())
+  toss(marker, deal.got(), buttons, actors, deal.host, deal.visitor, 42, show.progress())
 
   // Pip doesn't stop to haggle, so her hosts only get their word in as the goods fly.
   if deal.visitor == :pip and village.board.is_swing(number) {
@@ -85,11 +83,17 @@ pub fn toss(
   marker: Marker,
   lot: Lot,
   buttons: [ButtonId],
-  from: Point,
-  to: Point,
+  actors: [Actor],
+  giver: Villager,
+  taker: Villager,
   arch: F64,
   progress: F64,
 ) {
+  // One doodle is placed for each piece.
+  claim Marker.at.calls.size == lot.count
+
+  from = whereabouts(actors, giver).moved(0, -40)
+  to = whereabouts(actors, taker).moved(0, -40)
   for piece in 0..lot.count {
     part = progress * 2.4 - 1.4 * (F64(piece) + 0.5) / F64(lot.count)
     flown = part.clamp(0.0, 1.0)

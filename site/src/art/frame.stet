@@ -45,6 +45,8 @@ pub fn draw(steady: Marker, show: Show, followed: ButtonId?) {
 }
 
 fn outfit(village: Village, who: Villager) -> Outfit {
+  claim result.coat_buttons == village.homes.goods.buttons.ids_at(:coat(who))
+
   Outfit {
     coat_buttons: village.homes.goods.buttons.ids_at(:coat(who)),
     has_scarf: village.feast().is_cold,

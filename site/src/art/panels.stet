@@ -13,6 +13,7 @@ import ../point { Point }
 import ../rules/calendar { Day, feast_on }
 import ../rules/deals { Deal }
 import ../rules/money { Lot, Pair, Price }
+import ../rules/people { Villager }
 import ../stage/cast { Actor, Mood, reaction }
 import ../stage/jaws
 import ../words/gossip
@@ -35,11 +36,23 @@ pub fn paint(canvas: HTMLCanvasElement, drawing: Drawing, day: Day) {
     drawing is :haggle(deal, _) and lot == if direction > 0.0 { deal.given() } else { deal.got() }
   }
 
+  claim before person(_, actor, _, _) { is_in_the_story(actor.who, actor.facing, drawing) }
+
   marker = Marker.for_canvas(canvas) else return
   marker.at(Point(0, 0), size: F64(canvas.width) / side, () => {
     marker.box(-9, -9, side + 9.0, side + 9.0, paper, width: 0)
     draw(marker, drawing, if drawing is :incident(happening) { happening.day } else { day })
   })
+}
+
+// In a haggle, the visitor stands on the left and faces right.
+spec fn is_in_the_story(who: Villager, facing: F64, drawing: Drawing) -> Bool {
+  match drawing {
+    :incident(happening) | :wish(happening) => who == happening.who
+    :haggle(deal, _) => who == if facing > 0.0 { deal.visitor } else { deal.host }
+    :gap(_) => who == :pip
+    :custom | :rate(_, _, _) => true
+  }
 }
 
 fn draw(marker: Marker, drawing: Drawing, day: Day) {

@@ -70,6 +70,11 @@ fn ends(pair: Pair, left: Point, right: Point) -> (Point, Point) {
 }
 
 fn mouth(marker: Marker, left: Point, right: Point, opening: Opening?) {
+  claim match opening {
+    some(gap) => Marker.write(text: amounts.percent_gain(gap)) called
+    none => Marker.write(text: "all square") called
+  }
+
   outline = [left, egg_corner, favor_corner, right].map(corner => (corner.x, corner.y))
   open = opening else {
     marker.polygon(outline, "#dcf5c4", width: 0)
@@ -124,6 +129,11 @@ fn arrows(marker: Marker, course: (Point, Point), clock: F64) {
 }
 
 fn corners(marker: Marker, left: Point, right: Point, opening: Opening?) {
+  claim if opening is some(gap) {
+    jaw_tip(tip: left, label: tip_labels(gap).0) called
+      and jaw_tip(tip: right, label: tip_labels(gap).1) called
+  }
+
   marker.at(egg_corner, () => emblem(marker, :egg), size: 2)
   marker.oval(favor_corner.x, favor_corner.y, 27, 25, paper, width: 4)
   marker.at(favor_corner, () => emblem(marker, :favor), size: 1.35)
@@ -132,12 +142,15 @@ fn corners(marker: Marker, left: Point, right: Point, opening: Opening?) {
     return
   }
 
-  // The buttons sit on the outsides of the jaws, so that they can't hide a narrow gap.
   (on_left, on_right) = tip_labels(open)
-  for (tip, outward, label) in [(left, -1.0, on_left), (right, 1.0, on_right)] {
-    marker.at(tip.moved(outward * 16.0, -4), () => emblem(marker, :button), size: 1.6)
-    marker.write(label, tip.x + outward * 80.0, tip.y, 24, has_halo: true)
-  }
+  jaw_tip(marker, left, -1.0, on_left)
+  jaw_tip(marker, right, 1.0, on_right)
+}
+
+// The buttons sit on the outsides of the jaws, so that they can't hide a narrow gap.
+fn jaw_tip(marker: Marker, tip: Point, outward: F64, label: Str) {
+  marker.at(tip.moved(outward * 16.0, -4), () => emblem(marker, :button), size: 1.6)
+  marker.write(label, tip.x + outward * 80.0, tip.y, 24, has_halo: true)
 }
 
 // What's written by the left jaw, which leads to eggs, and by the right one.
@@ -149,6 +162,9 @@ fn tip_labels(opening: Opening) -> (Text, Text) {
 
 // A rate, written on a card that's about 150 across and 66 down.
 pub fn placard(marker: Marker, pair: Pair, price: Price?, is_fresh: Bool) {
+  claim if price is some(known) { Marker.write(text: amounts.figure(known)) called }
+  claim emblem(good: pair.coin) called and Marker.write(text: amounts.units(pair, price)) called
+
   marker.box(-76, -32, 76, 33, if is_fresh { yellow } else { paper })
   marker.line([(-64, 29), (64, 29)], ink: ink_of(pair), width: 5)
   figure = price.map(known => amounts.figure(known)) else "?"

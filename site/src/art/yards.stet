@@ -7,7 +7,7 @@ import ./inks { brown, tan }
 import ./marker { Corner, Marker, scatter }
 import ../point { Point }
 import ../rules/buttons { ButtonId }
-import ../rules/favors { Favor }
+import ../rules/favors { Favor, Favors }
 import ../rules/homes { Homes }
 import ../rules/people { Villager }
 import ../stage/cast { Actor, whereabouts }
@@ -20,6 +20,7 @@ pub fn yard(marker: Marker, homes: Homes, who: Villager, clock: F64) {
   }
 
   claim before basket(_, eggs) { eggs == homes.basket(who) }
+  claim before jar(_, buttons) { buttons == homes.goods.buttons.ids_at(:pocket(who)) }
 
   house = plan.house(who)
   marker.at(house.moved(plan.inward(house) * -88.0, -4), () => {
@@ -49,6 +50,8 @@ pub fn yard(marker: Marker, homes: Homes, who: Villager, clock: F64) {
 }
 
 fn tally(marker: Marker, buttons: Int, eggs: Int) {
+  claim Marker.write(text: "{buttons}") called and Marker.write(text: "{eggs}") called
+
   marker.at(Point(-44, 0), size: 0.75, () => coinage.emblem(marker, :button))
   marker.write("{buttons}", -19, 0, 19, has_halo: true)
   marker.at(Point(14, 0), size: 0.75, () => coinage.egg(marker))
@@ -56,6 +59,8 @@ fn tally(marker: Marker, buttons: Int, eggs: Int) {
 }
 
 pub fn basket(marker: Marker, eggs: Int) {
+  claim coinage.egg.calls.size == max(eggs, 0)
+
   for egg in reverse 0..eggs {
     (row, column) = (F64(egg / 4), F64(egg % 4))
     spot = Point(column * 13.0 - 21.0 + F64(egg / 4 % 2) * 4.0, -23.0 - row * 12.0)
@@ -84,7 +89,7 @@ pub fn slack_strings(marker: Marker, favors: [Favor], actors: [Actor]) {
   claim wool.calls.size == favors.size
 
   for at, favor in favors {
-    (from, to) = (whereabouts(actors, favor.debtor), whereabouts(actors, favor.holder))
+    (from, to) = ends_of(favor, actors)
     path = List.filled_by(15, step => slack_point(from, to, F64(step) / 14.0, at))
     wool(marker, path.map(point => (point.x, point.y)), favor.debtor)
     marker.at(path[2], size: 0.65, () => coinage.bow(marker, color_of(favor.debtor)))
@@ -100,10 +105,16 @@ fn slack_point(from: Point, to: Point, part: F64, index: Int) -> Point {
 }
 
 pub fn taut_strings(marker: Marker, favors: [Favor], actors: [Actor]) {
+  claim wool.calls.size == favors.size
+
   for at, favor in favors {
-    (from, to) = (whereabouts(actors, favor.debtor), whereabouts(actors, favor.holder))
+    (from, to) = ends_of(favor, actors)
     wool(marker, [(from.x, from.y - 22.0), (to.x, to.y - 30.0 - F64(at) * 5.0)], favor.debtor)
   }
+}
+
+fn ends_of(favor: Favor, actors: [Actor]) -> (Point, Point) {
+  (whereabouts(actors, favor.debtor), whereabouts(actors, favor.holder))
 }
 
 fn wool(marker: Marker, path: [Corner], debtor: Villager) {
@@ -115,4 +126,11 @@ test "a string starts and ends at somebody's waist" (debtor: Villager, holder: V
   (from, to) = (plan.doorstep(debtor), plan.doorstep(holder))
   expect slack_point(from, to, 0.0, 3).distance_to(from.moved(0, -30)) < 0.001
   expect slack_point(from, to, 1.0, 3).distance_to(to.moved(0, -30)) < 0.001
+}
+
+test "a string runs from its debtor to its holder, or to the door of one who's in bed" {
+  var favors = Favors()
+  favors.pay(:bram, :wren)
+  bram = Actor { who: :bram, at: Point(500, 300) }
+  expect ends_of(favors.strings[0], [bram]) == (bram.at, plan.door(:wren))
 }

@@ -43,6 +43,9 @@ pub fn Buttons.new() -> Buttons {
 pub fn Buttons.count(self, place: Place) -> Int { @all.count(button => button.place == place) }
 
 pub fn Buttons.ids_at(self, place: Place) -> List<ButtonId> {
+  claim result.size == @count(place)
+  claim every id: ButtonId { result.has(id) == (@all[id].place == place) }
+
   var ids = List<ButtonId>()
   for id, button in @all {
     if button.place == place { ids.push(id) }
