@@ -19,3 +19,11 @@ test "Pip's winnings go to the emptiest pockets" {
   expect homes.share_out_winnings() == 10
   expect homes.pocket(:pip) == 14 and homes.pocket(:wren) == 12
 }
+
+test "a snipped coat is mended overnight, to suit the weather" {
+  (day, sewn) = each((2, 2), (4, 2), (5, 6), (7, 2), (13, 10))
+  var homes = Homes { ..Homes(), day }
+  homes.move_buttons(6, :coat(:gran), :pocket(:gran), :snipped)
+  homes.pass_night()
+  expect homes.coat(:gran) == sewn and homes.pocket(:gran) == 18 - sewn
+}

@@ -185,6 +185,16 @@ test "meddling brings Pip out again on the same day, if a lap would make two but
   expect outcomes.size == 2
 }
 
+test "if your meddling brings a swap between her laps, Pip starts again from the new rates" {
+  var village = Village(4)
+  while village.deal_on_stage()?.visitor != Villager.pip { village.step() }
+  village.meddle(:lend_hen, :wren)
+  while village.deal_on_stage()?.visitor != Villager.wren { village.step() }
+  while village.deal_on_stage()?.visitor != Villager.pip { village.step() }
+  some(:round_trip(trip)) = village.deal_on_stage()?.reason else panic("she isn't on a lap")
+  expect village.homes.day == 0 and trip.lap == 0 and trip.seen_after == village.board.swaps.size
+}
+
 test "harvest night yanks every debtor, and leaves no strings" {
   var village = Village(1), yanked = List<Favor>()
   while not (village.feast() == :harvest and village.scene is :supper(_)) { village.step() }

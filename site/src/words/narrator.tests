@@ -20,6 +20,13 @@ test "haggling starts at the chalked rate, and ends at the price that's paid" {
   expect banter(purchase(cake, :egg_in_buttons, 3, 6), chalked).1 == "Fair enough."
 }
 
+test "an opening offer is rounded in the visitor's own favor" {
+  chalked = Price { wares: 2, coins: 5 }
+  sale = Deal { ..purchase(cake, :egg_in_buttons, 3, 6), is_buying: false }
+  expect banter(purchase(cake, :egg_in_buttons, 3, 9), chalked).0 == "7 buttons for 3 eggs?"
+  expect banter(sale, chalked) == ("Give me 8 buttons for 3 eggs?", "Keen to sell? Make it 6.")
+}
+
 test "all through a lap, its caption gives the same three deals" {
   var village = Village(4), captions = List<Text>()
   while village.scene != :pip_notices { village.step() }

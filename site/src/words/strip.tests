@@ -1,3 +1,4 @@
+import ../rules/happenings { Incident }
 import ../rules/samples { cake, opened_market, play, purchase }
 import ../rules/village { Village }
 
@@ -11,6 +12,15 @@ test "a strip runs from what happened to how the rate moved" {
     "Bram gives Hattie 5 buttons for 2 eggs.",
     "The rate rises from 2 to 2½ buttons to the egg.",
   ]
+}
+
+fn urge(incident: Incident) -> Text { wish(Happening { day: 0, who: :wren, incident }).caption }
+
+test urge {
+  :leak  => "So Wren is in a hurry to get a favor, and it shows."
+  :idle  => "So Wren is in a hurry to part with a favor, and it shows."
+  :frost => "So Wren is in a hurry to get buttons, and it shows."
+  :glut  => "So Wren is in a hurry to part with eggs, and it shows."
 }
 
 test "every swing in two years has a strip that opens with something happening to somebody" {
