@@ -74,7 +74,6 @@ pub fn Buttons.move(edit self, count: Int, hop: Hop) {
   claim every id in 0..gross { stays_or_hops(old @all[id], @all[id], hop) }
 
   for moved in 0..count {
-    invariant every id in 0..gross { stays_or_hops(old @all[id], @all[id], hop) }
     invariant every place: Place {
       @count(place) == old @count(place) + moved * change_at(place, hop)
     }

@@ -43,7 +43,6 @@ fn widest_push(board: Board, way: Way) -> Int? {
 
   var suspects = List<Int>()
   for at, swap in reverse board.swaps {
-    invariant every count in at + 1..board.swaps.size { way_after(board, count) == way }
     invariant every suspect in suspects { is_suspect(board, suspect, way) }
 
     if swap.deal.reason is :need(_) { suspects.push(at) }
