@@ -195,6 +195,13 @@ test "if your meddling brings a swap between her laps, Pip starts again from the
   expect village.homes.day == 0 and trip.lap == 0 and trip.seen_after == village.board.swaps.size
 }
 
+test "however narrow the gap, Pip never runs on a board that she hasn't read" {
+  play(each(0..6), meddling: 0.2, (_, village) => {
+    some(:round_trip(trip)) = village.deal_on_stage()?.reason else return
+    expect village.board.swaps[trip.seen_after..].all(swap => swap.deal.visitor == :pip)
+  })
+}
+
 test "harvest night yanks every debtor, and leaves no strings" {
   var village = Village(1), yanked = List<Favor>()
   while not (village.feast() == :harvest and village.scene is :supper(_)) { village.step() }
