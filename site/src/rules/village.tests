@@ -195,6 +195,15 @@ test "if your meddling brings a swap between her laps, Pip starts again from the
   expect village.homes.day == 0 and trip.lap == 0 and trip.seen_after == village.board.swaps.size
 }
 
+test "if you interrupt Pip, she still counts the lap that she had already run" {
+  var village = Village(4)
+  while village.deal_on_stage()?.visitor != Villager.pip { village.step() }
+  pocket = village.homes.pocket(:pip)
+  village.meddle(:lend_hen, :wren)
+  while village.scene is not :pip_rests(_) { village.step() }
+  expect village.scene == :pip_rests(village.homes.pocket(:pip) - pocket)
+}
+
 test "however narrow the gap, Pip never runs on a board that she hasn't read" {
   play(each(0..6), meddling: 0.2, (_, village) => {
     some(:round_trip(trip)) = village.deal_on_stage()?.reason else return
