@@ -204,6 +204,19 @@ test "if you interrupt Pip, she still counts the lap that she had already run" {
   expect village.scene == :pip_rests(village.homes.pocket(:pip) - pocket)
 }
 
+test "however you meddle, each of Pip's runs ends with just what her pocket has gained" {
+  var pocket_at_first: Int? = none
+  play(each(0..6), meddling: each(0.0, 0.05, 0.3), (_, village) => {
+    pocket = village.homes.pocket(:pip)
+    match village.scene {
+      :pip_notices if pocket_at_first is none => pocket_at_first = pocket
+      :pip_rests(profit) => expect pocket_at_first.take() == pocket - profit
+      :supper(_) => expect pocket_at_first is none
+      else => {}
+    }
+  })
+}
+
 test "however narrow the gap, Pip never runs on a board that she hasn't read" {
   play(each(0..6), meddling: 0.2, (_, village) => {
     some(:round_trip(trip)) = village.deal_on_stage()?.reason else return

@@ -1,6 +1,6 @@
 import ../rules/favors { Favors }
 import ../rules/happenings { Happening }
-import ../rules/samples { cake, leak, opened_market, purchase }
+import ../rules/samples { cake, leak, opened_market, play, purchase }
 
 test "a swap's caption says who gave what, and which way the rate went" {
   var market = opened_market()
@@ -67,6 +67,22 @@ test "when Pip gives up, the caption doesn't call the triangle shut" {
   market.settle(purchase(leak, :favor_in_buttons, 1, 7))
   expect pips_day(market.board, 0)
     == "There aren't the goods for a lap, so the triangle stays open. Pip makes nothing this time."
+}
+
+test "Pip gets the credit for a shut triangle just when her own deal was the last" {
+  var was_beaten_to_it = false
+  for seed in 0..6 {
+    play(seed, meddling: 0.2, (_, village) => {
+      if village.scene is not :pip_rests(_) { return }
+      is_shut = village.board.rates()?.gape() == 0
+      was_last = village.board.swaps.last()?.deal.visitor is some(:pip)
+      expect caption(village).starts_with("Snap!") == (is_shut and was_last)
+      expect caption(village).contains("stays open") == not is_shut
+      if is_shut and not was_last { was_beaten_to_it = true }
+    })
+  }
+
+  expect was_beaten_to_it
 }
 
 test "a yank's caption has the holder pulling, and the debtors out of bed" {
