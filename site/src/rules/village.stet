@@ -48,6 +48,9 @@ pub type Village {
 
   // The last few chance incidents, which would be dull to see again so soon.
   lately: List<Incident> = [],
+
+  // While Pip is out, how many swaps there had been when she left home.
+  pip_left_after: Int? = none,
 }
 
 // The board starts blank, so the first morning opens with one swap of each pair.
@@ -219,14 +222,20 @@ fn Village.glance(edit self) -> Scene? {
 fn Village.send_pip(edit self, so_far: Trip?) -> Scene? {
   if so_far is some(trip) and @board.swaps.size == trip.first_swap() { return @start_lap(trip) }
 
-  @agenda.insert(0, :pip(try pip.notice_gap(@board)))
+  first_lap = pip.notice_gap(@board) else return @bring_pip_home()
+  if @pip_left_after is none { @pip_left_after = @board.swaps.size }
+  @agenda.insert(0, :pip(first_lap))
   :pip_notices
 }
 
-fn Village.start_lap(edit self, trip: Trip) -> Scene? {
-  deals = pip.plan_lap(trip, @board, @homes.goods, edit @rng)
-    else return :pip_rests(pip.profit(@board, since: trip.seen_after))
+// If she's out, she stops and counts her takings, however often she was interrupted.
+fn Village.bring_pip_home(edit self) -> Scene? {
+  left_after = try @pip_left_after.take()
+  :pip_rests(pip.profit(@board, since: left_after))
+}
 
+fn Village.start_lap(edit self, trip: Trip) -> Scene? {
+  deals = pip.plan_lap(trip, @board, @homes.goods, edit @rng) else return @bring_pip_home()
   next = Cue.pip(Trip { ..trip, lap: trip.lap + 1 })
   @agenda.replace_range(0, 0, deals.map(deal => Cue.haggle(deal)) + [next])
   none

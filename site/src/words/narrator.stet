@@ -60,10 +60,12 @@ fn lap(village: Village, trip: Trip) -> Text {
 }
 
 fn pips_day(board: Board, profit: Int) -> Text {
-  ending = if board.rates()?.opening() is none {
+  ending = if board.rates()?.opening() is not none {
+    "There aren't the goods for a lap, so the triangle stays open."
+  } else if board.swaps.last()?.deal.reason is some(:round_trip(_)) {
     "Snap! That lap broke even, so the triangle is shut."
   } else {
-    "There aren't the goods for a lap, so the triangle stays open."
+    "Somebody else's swap has shut the triangle."
   }
 
   takings = if profit == 0 {

@@ -63,7 +63,7 @@ test "a keen seller's caption says that the rate falls" {
 test "when Pip gives up, the caption doesn't call the triangle shut" {
   var market = opened_market()
   expect pips_day(market.board, 1)
-    == "Snap! That lap broke even, so the triangle is shut. Pip is 1 button richer."
+    == "Somebody else's swap has shut the triangle. Pip is 1 button richer."
   market.settle(purchase(leak, :favor_in_buttons, 1, 7))
   expect pips_day(market.board, 0)
     == "There aren't the goods for a lap, so the triangle stays open. Pip makes nothing this time."
