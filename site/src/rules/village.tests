@@ -104,6 +104,15 @@ test "whenever you meddle, it's told once, and before the next supper" {
   }
 }
 
+test "a coat that's snipped at night is still open when its owner finds out" {
+  var village = Village(4)
+  while not (village.feast() == :first_frost and village.scene is :supper(_)) { village.step() }
+  village.meddle(:snip_coat, :gran)
+  while village.scene is not :news(_) { village.step() }
+  expect village.scene == :news(Happening { day: 5, who: :gran, incident: :shivering, count: 6 })
+  expect village.homes.coat(:gran) == 0
+}
+
 test "there are three hens to lend, and they come home after two nights" {
   var village = Village(1)
   expect village.meddle(:lend_hen, :pip) is none
