@@ -113,6 +113,23 @@ test "the swap that's made is the deal that was just haggled over, and no other 
   })
 }
 
+test "no meddling is undone before its story has been told and acted on" {
+  play(each(0..6), meddling: each(0.05, 0.3), (_, village) => {
+    happening = match (village.scene, village.deal_on_stage()?.reason) {
+      (:news(told) | :no_takers(told), _) => told
+      (_, some(:need(cause))) => cause
+      else => return
+    }
+
+    match happening.incident {
+      :snipped | :shivering => expect village.homes.coat(happening.who) == 0
+      :lent_hen =>
+        expect village.homes.hens.any(hen => hen.keeper == happening.who and hen.plumage == :lent)
+      else => {}
+    }
+  })
+}
+
 test "the audited villages meet every kind of incident" {
   var seen = List<Incident>()
   for seed in 0..6 {
