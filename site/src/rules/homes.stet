@@ -53,8 +53,9 @@ pub fn Homes.sew_up_to(edit self, who: Villager, wanted: Int) -> ignorable Int {
   count
 }
 
-// Overnight, chicks grow up, borrowed hens go home, and snipped coats are mended.
-pub fn Homes.pass_night(edit self) {
+// Overnight, chicks grow up, borrowed hens go home, and snipped coats are mended, unless their
+// owners are still `unaware` of it.
+pub fn Homes.pass_night(edit self, unaware: [Villager] = []) {
   stays_cold = feast_on(@day).is_cold and feast_on(@day + 1).is_cold
   @day += 1
   long_ago = @day - days_to_grow_or_go_home
@@ -64,6 +65,7 @@ pub fn Homes.pass_night(edit self) {
   }
 
   for who in grown_ups {
+    if unaware.has(who) { continue }
     @sew_up_to(who, if stays_cold { winter_coat(@day) } else { summer_coat })
   }
 }

@@ -166,7 +166,8 @@ fn Village.play(edit self, cue: Cue) -> Scene? {
 }
 
 fn Village.wake(edit self) -> Scene {
-  @homes.pass_night()
+  snips = @untold().filter(happening => happening.incident is :snipped | :shivering)
+  @homes.pass_night(unaware: snips.map(snip => snip.who))
   @agenda.append(plan_day(@feast()))
   :dawn(@homes.gather_eggs())
 }
