@@ -1,5 +1,9 @@
+import random
+import ../rules/buttons { Hop }
 import ../rules/favors { Favors }
 import ../rules/happenings { Happening }
+import ../rules/people { grown_ups }
+import ../rules/pip
 import ../rules/samples { cake, leak, opened_market, play, purchase }
 
 test "a swap's caption says who gave what, and which way the rate went" {
@@ -25,6 +29,20 @@ test "an opening offer is rounded in the visitor's own favor" {
   sale = Deal { ..purchase(cake, :egg_in_buttons, 3, 6), is_buying: false }
   expect banter(purchase(cake, :egg_in_buttons, 3, 9), chalked).0 == "7 buttons for 3 eggs?"
   expect banter(sale, chalked) == ("Give me 8 buttons for 3 eggs?", "Keen to sell? Make it 6.")
+}
+
+test "when Pip has to ask for less, nobody puts it down to fractions" {
+  var market = opened_market(), rng = random.new(1)
+  market.settle(purchase(leak, :favor_in_buttons, 1, 10))
+  for who in grown_ups {
+    hop = Hop { day: 0, from: :pocket(who), to: :coat(who), passage: :sewn }
+    market.goods.buttons.move(max(market.goods.holding(who, :button) - 8, 0), hop)
+  }
+
+  trip = pip.notice_gap(market.board) else panic("no gap")
+  deals = pip.plan_lap(trip, market.board, market.goods, edit rng) else panic("no lap")
+  expect banter(deals[2], market.board.rate(:favor_in_buttons))
+    == ("Give me 10 buttons for a favor?", "Nice try! Make it 8.")
 }
 
 test "all through a lap, its caption gives the same three deals" {
