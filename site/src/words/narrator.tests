@@ -45,6 +45,20 @@ test "when Pip has to ask for less, nobody puts it down to fractions" {
     == ("Give me 10 buttons for a favor?", "Nice try! Make it 8.")
 }
 
+test "fractions are blamed only for a price that's less than one coin from the chalked rate" {
+  var times_blamed = 0
+  play(each(0..6), meddling: each(0.0, 0.2), (_, village) => {
+    :haggle(deal) = village.scene else return
+    chalked = village.board.rate(deal.pair) else return
+    if not banter(deal, chalked).1.contains("fractions") { return }
+    off_by = F64(deal.price.coins) - F64(deal.price.wares * chalked.coins) / F64(chalked.wares)
+    expect 0.0 < off_by.abs() < 1.0
+    times_blamed += 1
+  })
+
+  expect times_blamed > 0
+}
+
 test "all through a lap, its caption gives the same three deals" {
   var village = Village(4), captions = List<Text>()
   while village.scene != :pip_notices { village.step() }
