@@ -97,7 +97,8 @@ pub fn banter(deal: Deal, chalked: Price?) -> (Text, Text) {
 
   if hoped == deal.price.coins { return (offer, "Fair enough.") }
   retort = if deal.reason is :round_trip(trip) {
-    if trip.lap == 0 { "No fractions!" } else { "You again?" }
+    is_rounded = going.rounded_down(wares) <= deal.price.coins <= going.rounded_up(wares)
+    if trip.lap > 0 { "You again?" } else if is_rounded { "No fractions!" } else { "Nice try!" }
   } else if deal.is_buying {
     "In a hurry?"
   } else {
