@@ -83,6 +83,22 @@ test "every scene of two years has a caption" {
   }
 }
 
+test "when several baskets go off at once, the caption counts the neighbors' eggs too" {
+  var village = Village(4)
+  while village.homes.goods.eggs.spoiled == 0 { village.step() }
+  expect village.homes.goods.eggs.spoiled == 17
+  expect caption(village)
+    == "Odile has kept too many eggs too long, and has to throw out 7. The neighbors lose 10 more."
+}
+
+test "the dawn's caption tells of buttons that were sewn on overnight" {
+  var village = Village(4)
+  village.meddle(:snip_coat, :gran)
+  while village.homes.day == 0 { village.step() }
+  expect caption(village)
+    == "Hatching Day. The hens lay 14 eggs. Last night's sewing took 2 buttons."
+}
+
 test "a keen seller's caption says that the rate falls" {
   var market = opened_market()
   idle = Happening { day: 0, who: :wren, incident: :idle }
