@@ -99,6 +99,36 @@ test "the dawn's caption tells of buttons that were sewn on overnight" {
     == "Hatching Day. The hens lay 14 eggs. Last night's sewing took 2 buttons."
 }
 
+// How many eggs were laid or lost, and how many buttons moved, all added together.
+fn things_changed(before: Village, after: Village) -> Int {
+  (was, now) = (before.homes.goods, after.homes.goods)
+  var changed = (now.eggs.fresh.size - was.eggs.fresh.size).abs()
+  for id, button in now.buttons.all {
+    if button.place != was.buttons.all[id].place { changed += 1 }
+  }
+
+  changed
+}
+
+fn numbers_in(words: Str) -> List<Int> {
+  words.replace(".", "").words().list().filter_map(word => word.to_int())
+}
+
+test "outside a swap, a caption's numbers add up to all that came, went or moved" {
+  play(each(0..6), meddling: each(0.0, 0.2), (before, after) => {
+    (changed, words) = (things_changed(before, after), caption(after))
+    if changed == 0 or after.scene is :swap(_) { return }
+    told = if words.contains("an egg") { 1 } else { numbers_in(words).sum() }
+
+    // These say in so many words that others have a share, and give the figure for one of them.
+    if words.contains("Everyone") or words.contains("stockings") {
+      expect 0 < told <= changed
+    } else {
+      expect told == changed
+    }
+  })
+}
+
 test "a keen seller's caption says that the rate falls" {
   var market = opened_market()
   idle = Happening { day: 0, who: :wren, incident: :idle }
