@@ -17,7 +17,7 @@ test "eggs come and go only as the scene says, and under its heading" {
   play(each(0..6), meddling: each(0.0, 0.2), (before, after) => {
     entered = List.filled_by(5, at => egg_books(after)[at] - egg_books(before)[at])
     match after.scene {
-      :dawn(laid) => expect entered == [laid, 0, 0, 0, 0]
+      :dawn(laid, _) => expect entered == [laid, 0, 0, 0, 0]
       :supper(eaten) => expect entered == [0, eaten, 0, 0, 0]
       :news(news) if news.incident is :spoiled | :turning => {
         // Everyone's stale eggs go off together, and the news is of whoever lost most.
@@ -54,7 +54,7 @@ fn is_shown(hop: Hop, village: Village) -> Bool {
       parties = if deal.is_buying { (from, to) } else { (to, from) }
       swap == number and parties == (deal.visitor, deal.host)
     }
-    (:dawn(_), :sewn, :pocket(from), :coat(to)) => from == to
+    (:dawn(_, _), :sewn, :pocket(from), :coat(to)) => from == to
     (:news(news), :sewn, :pocket(from), :coat(to)) => news.incident == :frost and from == to
     (:news(news), :unpicked, :coat(from), :pocket(to)) => news.incident == :thaw and from == to
     (:news(news), :magpie, :pocket(from), :pocket(_)) =>
@@ -84,7 +84,7 @@ test "a string changes hands only in a swap, and is called in only by a yank" {
         expect favors == tied.filter(favor => favor.holder == favors[0].holder)
         expect left == tied.filter(favor => favor.holder != favors[0].holder)
       }
-      :dawn(_) if before.feast() == :harvest => expect tied.is_empty() and left.is_empty()
+      :dawn(_, _) if before.feast() == :harvest => expect tied.is_empty() and left.is_empty()
       else => expect left == tied
     }
   })

@@ -15,7 +15,7 @@ const lent_hens_eggs = 5
 pub type Meddle = lend_hen | snip_coat
 
 // Who an incident befell, and how many things it involved.
-data Outcome { who: Villager, count: Int = 0 }
+data Outcome { who: Villager, count: Int = 0, elsewhere: Int = 0 }
 
 pub table headline(feast: Feast) -> Incident {
   :thaw        => :thaw
@@ -85,11 +85,17 @@ pub fn befall(incident: Incident, edit homes: Homes, edit rng: Rng) -> Happening
     :lent_hen | :snipped | :shivering => none  // These take a meddler.
   }
 
-  Outcome { who, count } = try outcome
+  Outcome { who, count, elsewhere } = try outcome
 
   // A bad egg sends most people shopping, but makes someone with a full basket sell the rest.
   is_warning = incident == :spoiled and homes.basket(who) >= 4
-  Happening { day: homes.day, who, incident: if is_warning { :turning } else { incident }, count }
+  Happening {
+    day: homes.day,
+    who,
+    incident: if is_warning { :turning } else { incident },
+    count,
+    elsewhere,
+  }
 }
 
 // Whoever has most of something, so long as that's at least `least`.
@@ -122,7 +128,8 @@ fn spoil(edit homes: Homes) -> Outcome? {
     homes.goods.eggs.lose(who, stale[Int(who)], :spoiled)
   }
 
-  leader(1, who => stale[Int(who)])
+  worst = try leader(1, who => stale[Int(who)])
+  Outcome { ..worst, elsewhere: stale.sum() - worst.count }
 }
 
 fn hatch(edit homes: Homes, edit rng: Rng) -> Outcome? {

@@ -30,5 +30,12 @@ pub table Incident | good: Good | wants_more: Bool {
   idle             | :favor     | false
 }
 
-// `count` is how many eggs, buttons or strings it involved, where it involved any.
-pub data Happening { day: Day, who: Villager, incident: Incident, count: Int = 0 }
+// `count` is how many eggs, buttons or strings it involved, where it involved any. When eggs go
+// off, `elsewhere` is how many went with them in other people's baskets.
+pub data Happening {
+  day: Day,
+  who: Villager,
+  incident: Incident,
+  count: Int = 0,
+  elsewhere: Int = 0,
+}

@@ -54,8 +54,8 @@ pub fn Homes.sew_up_to(edit self, who: Villager, wanted: Int) -> ignorable Int {
 }
 
 // Overnight, chicks grow up, borrowed hens go home, and snipped coats are mended, unless their
-// owners are still `unaware` of it.
-pub fn Homes.pass_night(edit self, unaware: [Villager] = []) {
+// owners are still `unaware` of it. Returns how many buttons were sewn on.
+pub fn Homes.pass_night(edit self, unaware: [Villager] = []) -> ignorable Int {
   stays_cold = feast_on(@day).is_cold and feast_on(@day + 1).is_cold
   @day += 1
   long_ago = @day - days_to_grow_or_go_home
@@ -64,10 +64,13 @@ pub fn Homes.pass_night(edit self, unaware: [Villager] = []) {
     if hen.plumage == :chick and hen.since <= long_ago { hen.plumage = :grown }
   }
 
+  var sewn = 0
   for who in grown_ups {
     if unaware.has(who) { continue }
-    @sew_up_to(who, if stays_cold { winter_coat(@day) } else { summer_coat })
+    sewn += @sew_up_to(who, if stays_cold { winter_coat(@day) } else { summer_coat })
   }
+
+  sewn
 }
 
 // Returns how many eggs were laid.

@@ -13,7 +13,7 @@ import ./people { Villager }
 import ./pip
 
 pub type Scene =
-  | dawn(laid: Int)
+  | dawn(laid: Int, sewn: Int)
   | news(Happening)
   | haggle(Deal)
   | swap(number: Int)
@@ -58,7 +58,7 @@ pub fn Village.new(seed: Int) -> Village {
   claim result.board.swaps.is_empty()
 
   var homes = Homes()
-  scene = Scene.dawn(homes.gather_eggs())
+  scene = Scene.dawn(laid: homes.gather_eggs(), sewn: 0)
   openers: List<Cue> = [
     opener(:bram, :hattie, :favor_in_eggs, is_buying: false),
     opener(:wren, :mungo, :egg_in_buttons),
@@ -167,9 +167,9 @@ fn Village.play(edit self, cue: Cue) -> Scene? {
 
 fn Village.wake(edit self) -> Scene {
   snips = @untold().filter(happening => happening.incident is :snipped | :shivering)
-  @homes.pass_night(unaware: snips.map(snip => snip.who))
+  sewn = @homes.pass_night(unaware: snips.map(snip => snip.who))
   @agenda.append(plan_day(@feast()))
-  :dawn(@homes.gather_eggs())
+  :dawn(@homes.gather_eggs(), sewn)
 }
 
 fn Village.suffer(edit self, incident: Incident) -> Scene? {

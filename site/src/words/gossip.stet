@@ -7,14 +7,21 @@ pub fn news(happening: Happening) -> Text {
   (name, their) = (happening.who.title, happening.who.their)
   (eggs, buttons) = (amount(happening.count, :egg), amount(happening.count, :button))
   frost = if is_hard_winter(happening.day) { "A cruel frost!" } else { "First frost!" }
+  others = if happening.elsewhere > 0 {
+    " The neighbors lose {happening.elsewhere} more."
+  } else {
+    ""
+  }
+
   match happening.incident {
-    :spoiled => "Something smells. {name} has to throw out {eggs}."
+    :spoiled => "Something smells. {name} has to throw out {eggs}.{others}"
     :hatched => "{name} is about to crack an egg, when it hatches."
     :fox => "The fox makes off with one of {name}'s hens."
     :tripped => "{name} trips over a favor, and breaks {eggs}."
     :cake => "{name} has promised to bake the wedding cake."
     :sniffles => "{name} has the sniffles, and only eggnog will do."
-    :turning => "{name} has kept too many eggs too long, and has to throw out {happening.count}."
+    :turning =>
+      "{name} has kept too many eggs too long, and has to throw out {happening.count}.{others}"
     :glut => "{name}'s basket is overflowing, with {eggs} in it."
     :heat => "It's scorching, and {name} has {eggs} that won't keep."
     :lent_hen => "You lend {name} a hen, who lays {eggs} on the spot."
@@ -22,7 +29,7 @@ pub fn news(happening: Happening) -> Text {
     :magpie => "A magpie steals {buttons} from {name}, and drops them down a neighbor's chimney."
     :thaw => "It thaws! Everyone unpicks their coat, and {name} pockets {buttons}."
     :wager => "{name} wins {buttons} on the snail race."
-    :gift => "Pip empties her jar into the poorest stockings. {name} finds {buttons}."
+    :gift => "Pip dips into her jar for the poorest stockings. {name} finds {buttons}."
     :snipped => "Snip! {name}'s coat drops {buttons} into {their} pocket."
     :leak => "{name}'s roof springs a leak, right over the bed."
     :goat => "A goat gets into {name}'s washing."

@@ -16,7 +16,7 @@ test of_bram {
   :magpie    => "A magpie steals 3 buttons from Bram, and drops them down a neighbor's chimney."
   :thaw      => "It thaws! Everyone unpicks their coat, and Bram pockets 3 buttons."
   :wager     => "Bram wins 3 buttons on the snail race."
-  :gift      => "Pip empties her jar into the poorest stockings. Bram finds 3 buttons."
+  :gift      => "Pip dips into her jar for the poorest stockings. Bram finds 3 buttons."
   :snipped   => "Snip! Bram's coat drops 3 buttons into his pocket."
   :shivering => "Snip! Bram's coat loses 3 buttons, and flaps open in the cold."
 }

@@ -11,7 +11,7 @@ import ../rules/village { Village }
 pub fn caption(village: Village) -> Text {
   if village.deal_on_stage()?.reason is some(:round_trip(trip)) { return lap(village, trip) }
   match village.scene {
-    :dawn(laid) => dawn(village, laid)
+    :dawn(laid, sewn) => dawn(village, laid, sewn)
     :news(happening) => gossip.news(happening)
     :haggle(deal) => "{deal.visitor.title} goes to haggle with {deal.host.title}."
     :swap(number) => "{handover(village.board.swaps[number].deal)} {effect(village.board, number)}"
@@ -25,13 +25,14 @@ pub fn caption(village: Village) -> Text {
   }
 }
 
-fn dawn(village: Village, laid: Int) -> Text {
+fn dawn(village: Village, laid: Int, sewn: Int) -> Text {
   if village.homes.day == 0 {
     return "The square is blank. There are no rates until somebody swaps."
   }
 
   weather = if is_hard_winter(village.homes.day) { " It's a hard winter." } else { "" }
-  "{village.feast().title}.{weather} The hens lay {amount(laid, :egg)}."
+  sewing = if sewn > 0 { " Last night's sewing took {amount(sewn, :button)}." } else { "" }
+  "{village.feast().title}.{weather} The hens lay {amount(laid, :egg)}.{sewing}"
 }
 
 pub fn handover(deal: Deal) -> Text {
