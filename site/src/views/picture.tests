@@ -2,7 +2,7 @@ import test_tabs { BrowserTab, css, wait }
 import ../point { Point }
 import ../rules/money { Pair }
 import ../stage/jaws
-import ../visits { caption, has_jaws_at, ink_at, visit, watch_until }
+import ../visits { caption, has_jaws_at, ink_at, rates, visit, watch_until }
 
 with test_tabs
 
@@ -34,6 +34,14 @@ test "a zoomed village waits out of sight too, and goes on when it's scrolled ba
   tab.scroll_by(css(".caption"), 0, -picture.height)
   wait(4s)
   expect caption(tab) == "Bram goes to haggle with Hattie."
+}
+
+test "on a phone that's held sideways, no rate is set by a swap below the edge of the screen" {
+  set_time_limit(120s)
+  tab = visit()
+  tab.resize(844, 390)
+  wait(16s)
+  expect rates(tab) == ["2 buttons to the egg", "3 eggs to the favor", "? buttons to the favor"]
 }
 
 test "the village waits while its tab is hidden, and doesn't catch up afterward" {
