@@ -1,7 +1,9 @@
-import test_tabs { BrowserTab, css, wait }
+import test_tabs { BoundingBox, BrowserTab, css, wait }
 import ../point { Point }
 import ../rules/money { Pair }
+import ../rules/people { Villager }
 import ../stage/jaws
+import ../stage/plan
 import ../visits { caption, has_jaws_at, ink_at, rates, visit, watch_until }
 
 with test_tabs
@@ -42,6 +44,47 @@ test "on a phone that's held sideways, no rate is set by a swap below the edge o
   tab.resize(844, 390)
   wait(16s)
   expect rates(tab) == ["2 buttons to the egg", "3 eggs to the favor", "? buttons to the favor"]
+}
+
+// Whether a host and their visitor would both be inside the picture's frame and the window.
+fn is_door_in_view(tab: BrowserTab, host: Villager, window: BoundingBox) -> Bool {
+  (canvas, picture) = (tab.bounding_box(css("#village")), tab.bounding_box(css(".picture")))
+  (waist, scale) = (plan.doorstep(host).moved(0, -40), canvas.width / 1200.0)
+  [waist, waist.moved(plan.inward(waist) * 108.0, 0)].all(spot => {
+    (x, y) = (canvas.x + spot.x * scale, canvas.y + spot.y * scale)
+    pixel = BoundingBox { x, y, width: 1, height: 1 }
+    pixel.overlaps(picture) and pixel.overlaps(window)
+  })
+}
+
+test "however it's scrolled or zoomed, the village plays up to the first swap that can't be seen" {
+  set_time_limit(5m)
+  (width, height, keys, scroll) = each(
+    (1440, 900, "", 0.0),
+    (1440, 900, "+ +", 0.0),
+    (1440, 900, "+ left left left up up up", 0.0),
+    (1440, 900, "+ right right right", 0.0),
+    (1440, 900, "+ left left left down down down", 0.0),
+    (1000, 360, "", 0.0),
+    (700, 500, "", 0.0),
+    (700, 500, "", 300.0),
+    (390, 800, "", 400.0),
+  )
+
+  tab = visit()
+  tab.click("5x")
+  tab.resize(width, height)
+  for key in keys.words() { tab.press_in("The village", key) }
+  tab.scroll_by(css("h1"), 0, scroll)
+  var seen = List<Text>()
+  for _ in 0..28 {
+    wait(250ms)
+    if caption(tab).contains(" gives ") { seen.push_unique(caption(tab)) }
+  }
+
+  hosts: List<Villager> = [:hattie, :mungo, :gran, :alder]
+  window = BoundingBox { x: 0, y: 0, width: F64(width), height: F64(height) }
+  expect seen.size == (hosts.find_where(host => not is_door_in_view(tab, host, window)) else 4)
 }
 
 test "the village waits while its tab is hidden, and doesn't catch up afterward" {
