@@ -32,7 +32,6 @@ type Cue =
   | news(Happening)
   | errand(Happening)
   | haggle(Deal)
-  | settle(Deal)
   | glance
   | pip(Trip?)
   | party
@@ -98,8 +97,9 @@ pub fn Village.deal_on_stage(self) -> Deal? {
 // The three deals of the lap that Pip is running: those she has made, and those still to come.
 pub fn Village.deals_of_lap(self, trip: Trip) -> List<Deal> {
   var deals = @board.swaps[trip.first_swap()..].map(swap => swap.deal)
+  if @scene is :haggle(deal) { deals.push(deal) }
   for cue in @agenda {
-    if cue is :haggle(deal) | :settle(deal) { deals.push(deal) }
+    if cue is :haggle(deal) { deals.push(deal) }
   }
 
   deals
@@ -137,6 +137,15 @@ pub fn Village.step(edit self) {
     @board.swaps.size == old @board.swaps.size
   }
 
+  // Haggling always ends in that very deal, and there's no swap without it.
+  claim (@scene is :swap(_)) == (old @scene is :haggle(_))
+  claim if @scene is :swap(_) { @deal_on_stage() == old @deal_on_stage() }
+
+  if @scene is :haggle(deal) {
+    @scene = @shake_hands(deal)
+    return
+  }
+
   loop {
     invariant identical(@board, old @board)
 
@@ -155,8 +164,7 @@ fn Village.play(edit self, cue: Cue) -> Scene? {
     :chance => @take_a_chance()
     :news(happening) => Scene.news(happening)
     :errand(happening) => @run_errand(happening)
-    :haggle(deal) => @start_haggling(deal)
-    :settle(deal) => @shake_hands(deal)
+    :haggle(deal) => Scene.haggle(deal)
     :glance => @glance()
     :pip(trip) => @send_pip(trip)
     :party => Scene.party
@@ -196,11 +204,6 @@ fn Village.take_a_chance(edit self) -> Scene? {
 
 fn Village.run_errand(edit self, happening: Happening) -> Scene {
   deal = find_deal(happening, @board, @homes.goods, edit @rng) else return :no_takers(happening)
-  @start_haggling(deal)
-}
-
-fn Village.start_haggling(edit self, deal: Deal) -> Scene {
-  @agenda.insert(0, :settle(deal))
   :haggle(deal)
 }
 
