@@ -82,8 +82,11 @@ h1 {
   &[aria-current] { border: 2.5px solid var(--ink); rotate: -2deg }
 }
 
+/* It's never taller than the window, so that every doorstep can be on screen at once. */
 .picture {
   position: relative;
+  align-self: center;
+  width: min(100% - 8px, (100dvh - 8px) * 1200 / 760);
   box-sizing: content-box;
   container-type: size;
   aspect-ratio: 1200 / 760;

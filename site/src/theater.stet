@@ -7,6 +7,7 @@ import ./rules/money { Pair }
 import ./rules/people { Villager }
 import ./rules/village { Village }
 import ./stage/show { Show }
+import ./stage/sight { Sight }
 
 pub table Pace | label: Str | factor: F64 {
   stroll       | "1x"       | 1.0
@@ -46,16 +47,18 @@ pub fn open_overlay(wanted: Overlay) { @overlay = wanted }
 
 pub fn close_overlay() { @overlay = none }
 
-pub fn tick(seconds: F64) {
-  claim before play_for(_) { not @is_paused and @overlay is none }
+pub fn tick(seconds: F64, in_view: Sight) {
+  claim before play_for(_, _) { not @is_paused and @overlay is none }
+  claim before Show.advance(_, _, passed_on) { identical(passed_on, in_view) }
   claim never uses Village.step except [play_for]
   claim Village.step.calls.size <= 1
 
-  if not @is_paused and @overlay is none { play_for(seconds) }
+  if not @is_paused and @overlay is none { play_for(seconds, in_view) }
 }
 
-fn play_for(seconds: F64) {
-  @show.advance(seconds * if @hurrying_to is none { @pace.factor } else { hurrying_factor })
+fn play_for(seconds: F64, in_view: Sight) {
+  factor = if @hurrying_to is none { @pace.factor } else { hurrying_factor }
+  @show.advance(seconds * factor, in_view)
   if @hurrying_to == @show.village.homes.day { @hurrying_to = none }
 }
 

@@ -92,8 +92,8 @@ pub fn toss(
   // One doodle is placed for each piece.
   claim Marker.at.calls.size == lot.count
 
-  from = whereabouts(actors, giver).moved(0, -40)
-  to = whereabouts(actors, taker).moved(0, -40)
+  from = cast.hands(whereabouts(actors, giver))
+  to = cast.hands(whereabouts(actors, taker))
   for piece in 0..lot.count {
     part = progress * 2.4 - 1.4 * (F64(piece) + 0.5) / F64(lot.count)
     flown = part.clamp(0.0, 1.0)

@@ -11,6 +11,7 @@ import ../rules/people { Villager }
 import ../stage/cast { Actor }
 import ../stage/plan { height, width }
 import ../stage/show { Show }
+import ../stage/sight { whole_village }
 
 const high_in_the_sky = Point(165, 54)
 const moonrise = 0.25
@@ -99,6 +100,6 @@ pub fn falling_things(marker: Marker, show: Show) {
 test "the first screen is in daylight, and harvest yanks are in the dark" {
   var show = Show(1)
   expect darkness(show) == 0.0
-  while show.village.scene is not :yank(_) { show.advance(10.0) }
+  while show.village.scene is not :yank(_) { show.advance(10.0, whole_village) }
   expect darkness(show) == 1.0
 }

@@ -24,7 +24,7 @@ const beside_the_triangle = Point(425, 632)
 // Where somebody has to be by the end of the village's scene.
 pub fn mark(village: Village, who: Villager) -> Point {
   if village.deal_on_stage() is some(deal) and deal.visitor == who {
-    return doorstep(deal.host).moved(inward(doorstep(deal.host)) * 108.0, 6)
+    return face_to_face_with(deal.host)
   }
 
   match village.scene {
@@ -33,6 +33,12 @@ pub fn mark(village: Village, who: Villager) -> Point {
     else => doorstep(who)
   }
 }
+
+pub fn face_to_face_with(host: Villager) -> Point {
+  doorstep(host).moved(inward(doorstep(host)) * 108.0, 6)
+}
+
+pub fn hands(feet: Point) -> Point { feet.moved(0, -40) }
 
 // Everyone who is out of doors, from the back of the picture to the front.
 pub fn actors(show: Show) -> List<Actor> {

@@ -1,7 +1,9 @@
+import ./sight { whole_village }
+
 test "all through every swap, both parties are out of doors and face to face" {
   var show = Show(each(1, 2))
   while show.village.homes.day < 9 {
-    show.advance(0.6)
+    show.advance(0.6, whole_village)
     :swap(number) = show.village.scene else continue
     deal = show.village.board.swaps[number].deal
     visitor = actor(show, deal.visitor) else panic("the visitor is indoors")
@@ -13,8 +15,8 @@ test "all through every swap, both parties are out of doors and face to face" {
 
 test "on harvest night, only a string's two ends are out of bed" {
   var show = Show(1)
-  while show.village.scene is not :yank(_) { show.advance(10.0) }
-  show.advance(2.0)
+  while show.village.scene is not :yank(_) { show.advance(10.0, whole_village) }
+  show.advance(2.0, whole_village)
   :yank(favors) = show.village.scene else panic("the scene is over too soon")
   for who in Villager.all {
     expect (actor(show, who)?.gait == Gait.dragged) == favors.any(favor => favor.debtor == who)

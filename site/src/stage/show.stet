@@ -1,7 +1,9 @@
 // The village's scenes, played against a clock.
 import ./cast
 import ./plan
+import ./sight { Sight, whole_village }
 import ../point { Point }
+import ../rules/deals { Deal }
 import ../rules/fortune { Meddle }
 import ../rules/happenings { Happening }
 import ../rules/people { Villager }
@@ -24,18 +26,32 @@ pub fn Show.new(seed: Int) -> Show {
 
 // However much time has passed, this goes on by one scene at most. The page draws after each call,
 // so no swap can slip by between two frames.
-pub fn Show.advance(edit self, seconds: F64) {
+pub fn Show.advance(edit self, seconds: F64, in_view: Sight) {
   claim @village.board.swaps.size == old @village.board.swaps.size
     or (@village.scene is :swap(number)
       and number == old @village.board.swaps.size
       and @village.board.swaps.size == number + 1)
 
+  // No swap is made unless both people's hands are on the screen.
+  claim every swap in @village.board.swaps[old @village.board.swaps.size..] {
+    in_view.takes_in(cast.hands(cast.mark(@village, swap.deal.visitor)))
+      and in_view.takes_in(cast.hands(cast.mark(@village, swap.deal.host)))
+  }
+
+  if @deal_outside(in_view) is not none { return }
   @clock += seconds
   @elapsed += seconds
   if @elapsed < @length() { return }
   @elapsed = 0.0
   @starts = Villager.all.map(who => cast.mark(@village, who))
   @village.step()
+}
+
+// The deal on stage, if it has to wait because it can't be seen.
+pub fn Show.deal_outside(self, in_view: Sight) -> Deal? {
+  deal = try @village.deal_on_stage()
+  places = [plan.doorstep(deal.host), cast.face_to_face_with(deal.host)]
+  if places.all(feet => in_view.takes_in(cast.hands(feet))) { none } else { deal }
 }
 
 pub fn Show.meddle(edit self, meddle: Meddle, who: Villager) -> Happening? {
@@ -63,8 +79,8 @@ fn Show.length(self) -> F64 {
 
 test "a long gap between frames doesn't skip a scene" {
   var show = Show(1)
-  show.advance(2.0)
+  show.advance(2.0, whole_village)
   expect show.village.scene is :dawn(_, _) and show.progress() == 0.8
-  show.advance(600.0)
+  show.advance(600.0, whole_village)
   expect show.village.scene is :haggle(_) and show.progress() == 0.0
 }

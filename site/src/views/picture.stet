@@ -1,6 +1,7 @@
 // The canvas that the village is drawn on. Its frames are what move the village's clock.
 import browser
-import extra/zoomable { Zoomable }
+import extra/zoomable { Zoom, Zoomable }
+import widgets/toasts
 import ../art/easel { Easel }
 import ../art/frame
 import ../lettering/nib
@@ -10,15 +11,36 @@ import ../rules/people { Villager }
 import ../stage/cast
 import ../stage/jaws
 import ../stage/plan
+import ../stage/sight { Sight }
 import ../theater
 import ../words/amounts
 
 // A hidden tab gets no frames, so a long gap between two counts as a short one.
 const longest_frame_ms = 250.0
 
+var zoom = Zoom.new()
+
+// What could be seen of the village in the latest frame, if any of it could.
+var in_view: Sight? = none
+
+live unseen_deal = if @in_view is some(part) { theater.show.deal_outside(part) } else { none }
+
+// A village that stopped without a word would look broken.
+task point_out_unseen_deal {
+  run while @unseen_deal is not none and not theater.is_paused and theater.overlay is none
+  restart on @unseen_deal
+
+  deal = @unseen_deal else return
+  words = "{deal.visitor.title} and {deal.host.title} are waiting for you to look."
+  if await toasts.show_with_button(words, "Show me", duration: 0s) {
+    @zoom = Zoom.new()
+    Window.scroll_into_view("picture")
+  }
+}
+
 pub view Picture() {
-  <div class="picture">
-    <Zoomable label="The village" fills most={4.0}>
+  <div id="picture" class="picture">
+    <Zoomable label="The village" zoom={edit @zoom} fills most={4.0}>
       <div class="paper">
         <canvas
           id="village"
@@ -73,10 +95,14 @@ fn pick_passer_by(event: PointerEvent) {
 }
 
 fn play(canvas: HTMLCanvasElement) {
-  // The clock ticks only while the village is in sight, and each tick gets a frame of its own.
-  claim before theater.tick(_) { last is_on_screen(canvas) returned true }
-  claim before theater.tick(_) {
-    after theater.tick(_) returned _ { frame.draw called and Window.next_frame called }
+  // The clock ticks only while the village is in sight, and is told just how much of it is.
+  claim before theater.tick(_, told) {
+    last part_on_screen(canvas) returned some(measured) and identical(told, measured)
+  }
+
+  // Each tick gets a frame of its own.
+  claim before theater.tick(_, _) {
+    after theater.tick(_, _) returned _ { frame.draw called and Window.next_frame called }
   }
 
   await load_handwriting()
@@ -84,8 +110,9 @@ fn play(canvas: HTMLCanvasElement) {
   var last_frame = await Window.next_frame()
   loop {
     now = await Window.next_frame()
-    if is_on_screen(canvas) {
-      theater.tick(min(now - last_frame, longest_frame_ms) / 1000.0)
+    @in_view = part_on_screen(canvas)
+    if @in_view is some(part) {
+      theater.tick(min(now - last_frame, longest_frame_ms) / 1000.0, part)
     }
 
     last_frame = now
@@ -99,10 +126,21 @@ fn load_handwriting() {
   document.fonts.add(font)
 }
 
-// The village waits while it's scrolled out of sight. A zoomed canvas reaches far past the picture
-// that clips it, so it's the picture that's measured.
-fn is_on_screen(canvas: HTMLCanvasElement) -> Bool {
+// The canvas is clipped by the picture's frame, and then by the screen. That's the visual viewport,
+// which is smaller than the window if the whole page has been pinched.
+fn part_on_screen(canvas: HTMLCanvasElement) -> Sight? {
   picture = canvas.closest(".picture") else panic("the canvas is inside the picture")
-  box = picture.get_bounding_client_rect()
-  box.bottom > 0.0 and box.top < F64(Window.size().1)
+  (box, paper) = (picture.get_bounding_client_rect(), canvas.get_bounding_client_rect())
+  screen = try window.visual_viewport
+  (left, top) = (max(box.left, screen.offset_left), max(box.top, screen.offset_top))
+  right = min(box.right, screen.offset_left + screen.width)
+  bottom = min(box.bottom, screen.offset_top + screen.height)
+  if left >= right or top >= bottom { return none }
+  scale = plan.width / paper.width
+  Sight {
+    left: (left - paper.left) * scale,
+    top: (top - paper.top) * scale,
+    right: (right - paper.left) * scale,
+    bottom: (bottom - paper.top) * scale,
+  }
 }

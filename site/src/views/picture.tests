@@ -1,4 +1,4 @@
-import test_tabs { BoundingBox, BrowserTab, css, wait }
+import test_tabs { BoundingBox, BrowserTab, becomes_true, css, wait }
 import ../point { Point }
 import ../rules/money { Pair }
 import ../rules/people { Villager }
@@ -85,6 +85,45 @@ test "however it's scrolled or zoomed, the village plays up to the first swap th
   hosts: List<Villager> = [:hattie, :mungo, :gran, :alder]
   window = BoundingBox { x: 0, y: 0, width: F64(width), height: F64(height) }
   expect seen.size == (hosts.find_where(host => not is_door_in_view(tab, host, window)) else 4)
+}
+
+test "a village that's waiting to be seen says so, and Show me sets it going" {
+  set_time_limit(120s)
+  (width, height, keys, pair) =
+    each((1440, 900, "+ +", "Bram and Hattie"), (844, 280, "", "Alder and Gran"))
+
+  tab = visit()
+  tab.click("5x")
+  tab.resize(width, height)
+  for key in keys.words() { tab.press_in("The village", key) }
+  wait(15s)
+  expect tab.is_visible("{pair} are waiting for you to look.")
+  tab.click("Show me")
+  expect becomes_true(20s, () => caption(tab).starts_with("Snap!"))
+  expect not tab.is_visible("Show me")
+}
+
+test "the notice goes by itself once you look, or pause" {
+  set_time_limit(120s)
+  tab = visit()
+  for _ in 0..2 { tab.click("Zoom in") }
+  expect becomes_true(5s, () => tab.is_visible("Show me"))
+  tab.click(each("Show all", "Pause"))
+  expect becomes_true(2s, () => not tab.is_visible("Show me"))
+}
+
+test "a swap waits while the whole page is pinched in on something else" {
+  set_time_limit(120s)
+  tab = visit()
+  tab.click("2x")
+  tab.finger_down(css(".verdict"), 150, 10)
+  tab.finger_down(css(".verdict"), 170, 10, finger: 2)
+  tab.finger_move(css(".verdict"), -150, 10)
+  wait(5s)
+  expect rates(tab)[1] == "? eggs to the favor"
+  for finger in [1, 2] { tab.finger_up(finger: finger) }
+  wait(5s)
+  expect rates(tab)[1] == "3 eggs to the favor"
 }
 
 test "the village waits while its tab is hidden, and doesn't catch up afterward" {
