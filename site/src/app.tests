@@ -127,6 +127,14 @@ test "it fits a phone, and a short laptop has the caption in view" {
   expect box.y + box.height <= 640.0
 }
 
+test "in a narrow window, going back with the keyboard doesn't leave a rate under the picture" {
+  tab = visit()
+  tab.resize(375, 620)
+  tab.focus("New village")
+  tab.press_in("Hattie", "shift+tab")
+  expect not tab.bounding_box(css(".why:focus")).overlaps(tab.bounding_box(css(".picture")))
+}
+
 test "clicking about at random breaks nothing" {
   set_time_limit(5m)
   visit().run_random_steps(60)
