@@ -1,4 +1,4 @@
-import test_tabs { BrowserTab, becomes_true, css, open_blank_tab, wait }
+import test_tabs { BoundingBox, BrowserTab, becomes_true, css, open_blank_tab, wait }
 import ./rules/board { Board }
 import ./rules/money { Pair }
 import ./visits { caption, rates, visit, watch_until }
@@ -133,6 +133,25 @@ test "in a narrow window, going back with the keyboard doesn't leave a rate unde
   tab.focus("New village")
   tab.press_in("Hattie", "shift+tab")
   expect not tab.bounding_box(css(".why:focus")).overlaps(tab.bounding_box(css(".picture")))
+}
+
+test "wherever the keyboard goes, the control that has the focus can be seen" {
+  set_time_limit(5m)
+  (width, height, zooms) = each((375, 620, 0), (590, 620, 0), (1280, 640, 2))
+  tab = visit()
+  tab.click("Pause")
+  tab.resize(width, height)
+  for _ in 0..zooms { tab.click("Zoom in") }
+  window = BoundingBox { x: 0, y: 0, width: F64(width), height: F64(height) }
+  tab.focus("The Thaw")
+  for (key, last) in [("tab", "New village"), ("shift+tab", "The Thaw")] {
+    while not tab.is_focused(last) {
+      tab.press(key)
+      (control, picture) = (tab.bounding_box(css(":focus")), tab.bounding_box(css(".picture")))
+      expect control.overlaps(window)
+      expect control.overlaps(picture) == (tab.count(css(".picture :focus")) == 1)
+    }
+  }
 }
 
 test "clicking about at random breaks nothing" {
