@@ -196,4 +196,7 @@ dialog.books { width: min(780px, 100vw - 20px) }
 /* On a phone, the village stays in sight while you scroll down to meddle with it. */
 @media (width < 600px) and (height > 600px) {
   .picture { position: sticky; top: 0; z-index: 1 }
+
+  /* A control that gets the focus is scrolled out from under it. */
+  :is(.narration, aside) * { scroll-margin-top: calc(100vw * 760 / 1200) }
 }

@@ -72,12 +72,14 @@ pub view Picture() {
   </div>
 }
 
-// A see-through button over part of the drawing, so that the keyboard can reach it too.
+// A see-through button over part of the drawing, so that the keyboard can reach it too. Zooming may
+// put it outside the frame, so Tab then skips it for its twin beside the picture.
 view Hotspot(label: Str, middle: Point, size: Point, on.press) {
   <button
     class="plain hotspot"
     aria-label={label}
     data-tip={label}
+    tabindex={if @zoom.scale > 1.0 { -1 } else { 0 }}
     style.left="{middle.x / plan.width * 100.0}%"
     style.top="{middle.y / plan.height * 100.0}%"
     style.width="{size.x / plan.width * 100.0}%"
