@@ -17,6 +17,10 @@ import ../words/narrator
 import ../rules/happenings { Happening }
 
 pub fn draw(marker: Marker, show: Show, actors: [Actor]) {
+  // No swap goes undrawn, and nor does any news.
+  claim if show.village.scene is :swap(made) { swapping(number: made) called }
+  claim if show.village.scene is :news(told) { props.draw(happening: told) called }
+
   for happening in show.village.untold() { prop(marker, actors, happening, show.clock) }
   match show.village.scene {
     :news(happening) => {
@@ -60,6 +64,9 @@ fn swapping(marker: Marker, show: Show, actors: [Actor], number: Int) {
   spec made = show.village.board.swaps[number].deal
   claim toss(lot: made.given(), giver: made.visitor, taker: made.host) called
   claim toss(lot: made.got(), giver: made.host, taker: made.visitor) called
+  claim before toss(_, _, tossed, _, _, _, _, _) {
+    tossed == show.village.homes.goods.buttons.swapped_in(number)
+  }
 
   village = show.village
   deal = village.board.swaps[number].deal

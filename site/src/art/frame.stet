@@ -20,6 +20,17 @@ pub fn draw(steady: Marker, show: Show, followed: ButtonId?) {
     favors == show.village.homes.goods.favors.strings
   }
 
+  claim if show.village.scene is :yank(pulled) { yards.taut_strings(favors: pulled) called }
+
+  // Everyone wears their own buttons, and the glass is over the one that's being followed.
+  claim before folk.person(_, actor, worn, _) {
+    worn.coat_buttons == show.village.homes.goods.buttons.ids_at(:coat(actor.who))
+  }
+
+  claim if followed is some(chosen) {
+    tracker.magnifier(id: chosen, button: show.village.homes.goods.buttons.all[chosen]) called
+  }
+
   marker = Marker { ..steady, tremor: (show.clock * 4.0).floor().floor_mod(3.0) }
   village = show.village
   actors = cast.actors(show)

@@ -37,6 +37,7 @@ pub fn paint(canvas: HTMLCanvasElement, drawing: Drawing, day: Day) {
   }
 
   claim before person(_, actor, _, _) { is_in_the_story(actor.who, actor.facing, drawing) }
+  claim before props.draw(_, happening, _) { drawing == :incident(happening) }
 
   marker = Marker.for_canvas(canvas) else return
   marker.at(Point(0, 0), size: F64(canvas.width) / side, () => {
@@ -56,6 +57,8 @@ spec fn is_in_the_story(who: Villager, facing: F64, drawing: Drawing) -> Bool {
 }
 
 fn draw(marker: Marker, drawing: Drawing, day: Day) {
+  claim if drawing is :incident(told) { props.draw(happening: told) called }
+
   colors = tints(feast_on(day).season)
   scribble(marker, side, 0, 210, colors.sky)
   scribble(marker, side, 232, side, colors.ground)

@@ -29,6 +29,7 @@ pub fn triangle(marker: Marker, board: Board, just_swapped: Pair?, clock: F64) {
   claim before corners(_, _, _, shown) { shown == board.rates()?.opening() }
   claim before going(way, _, _) { way == board.rates()?.opening()?.way }
   claim before placard(_, pair, price, _) { price == board.rate(pair) }
+  claim every shown: Pair { placard(pair: shown) called }
 
   rates = board.rates()
   opening = rates?.opening()
