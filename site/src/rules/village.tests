@@ -251,3 +251,37 @@ test "after ten years the rates are still sensible" {
   while village.homes.day < 80 { village.step() }
   expect village.board.swaps.all(swap => swap.deal.price.coins <= 24)
 }
+
+// Each is the day, who knocked, at whose door, what they gave and what they got.
+test "left alone, the first village makes these swaps up to its first Harvest night" {
+  var village = Village(4)
+  while village.scene is not :yank(_) { village.step() }
+  swaps = village.board.swaps.map(swap => {
+    lots = [swap.deal.given(), swap.deal.got()].map(lot => "{lot.count}{lot.good.name[..1]}")
+    "{swap.day} {swap.deal.visitor.name} {swap.deal.host.name} {lots.join(" ")}"
+  })
+
+  expect swaps == [
+    "0 bram hattie 1f 3e", "0 wren mungo 6b 3e", "0 alder gran 6b 1f",
+    "0 bram alder 8b 1f", "0 pip mungo 6b 3e", "0 pip hattie 3e 1f",
+    "0 pip gran 1f 8b", "0 pip odile 6b 3e", "0 pip wren 3e 1f",
+    "0 pip mungo 1f 7b", "0 pip hattie 6b 3e", "0 pip odile 3e 1f",
+    "0 pip alder 1f 6b", "0 hattie odile 4e 6b", "1 mungo odile 9b 4e",
+    "1 mungo odile 4e 7b", "1 bram mungo 9b 1f", "1 pip hattie 6b 3e",
+    "1 pip mungo 3e 1f", "1 pip wren 1f 9b", "1 pip bram 7b 3e",
+    "1 pip odile 3e 1f", "1 pip mungo 1f 8b", "1 pip gran 7b 3e",
+    "1 pip hattie 3e 1f", "1 pip bram 1f 7b", "2 bram odile 1f 2e",
+    "2 pip wren 5b 2e", "2 pip bram 2e 1f", "2 pip mungo 1f 7b",
+    "2 pip wren 5b 2e", "2 pip alder 2e 1f", "2 pip odile 1f 6b",
+    "2 pip alder 5b 2e", "2 pip mungo 2e 1f", "2 pip bram 1f 5b",
+    "2 odile hattie 4e 7b", "2 wren bram 7b 1f", "3 hattie mungo 3e 1f",
+    "3 mungo bram 4e 1f", "3 hattie bram 10b 4e", "3 pip mungo 7b 1f",
+    "3 pip hattie 1f 4e", "3 pip gran 4e 10b", "3 pip odile 8b 1f",
+    "3 pip gran 1f 4e", "3 pip alder 4e 9b", "3 pip gran 8b 1f",
+    "3 pip alder 1f 4e", "3 pip mungo 4e 8b", "4 mungo wren 5e 1f",
+    "4 pip mungo 8b 1f", "4 pip wren 1f 5e", "4 pip gran 5e 10b",
+    "4 pip mungo 8b 1f", "4 pip gran 1f 5e", "4 pip bram 5e 9b",
+    "4 pip alder 8b 1f", "4 pip hattie 1f 5e", "4 pip bram 5e 8b",
+    "4 hattie mungo 1f 5b",
+  ]
+}
