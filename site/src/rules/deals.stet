@@ -21,6 +21,9 @@ pub data Deal {
   price: Price,
   is_buying: Bool,
   reason: Reason,
+
+  // Whether Pip has already dealt with this host since she left home.
+  is_return_visit: Bool = false,
 } where visitor != host and (pair.ware != :favor or price.wares == 1)
 
 pub fn Deal.wares(self) -> Lot { Lot { good: @pair.ware, count: @price.wares } }

@@ -169,3 +169,8 @@ pub fn profit(board: Board, since: Int = 0) -> Int {
 
   total
 }
+
+// Everyone that she has dealt with after the first `since` swaps.
+pub fn hosts(board: Board, since: Int) -> List<Villager> {
+  board.swaps[since..].filter(swap => swap.deal.visitor == :pip).map(swap => swap.deal.host)
+}

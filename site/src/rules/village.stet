@@ -241,7 +241,9 @@ fn Village.bring_pip_home(edit self) -> Scene? {
 fn Village.start_lap(edit self, trip: Trip) -> Scene? {
   deals = pip.plan_lap(trip, @board, @homes.goods, edit @rng) else return @bring_pip_home()
   next = Cue.pip(Trip { ..trip, lap: trip.lap + 1 })
-  @agenda.replace_range(0, 0, deals.map(deal => Cue.haggle(deal)) + [next])
+  met = pip.hosts(@board, since: @pip_left_after else panic("she's out on a run"))
+  knocks = deals.map(deal => Cue.haggle(Deal { ..deal, is_return_visit: met.has(deal.host) }))
+  @agenda.replace_range(0, 0, knocks + [next])
   none
 }
 

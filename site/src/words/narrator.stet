@@ -97,9 +97,15 @@ pub fn banter(deal: Deal, chalked: Price?) -> (Text, Text) {
   }
 
   if hoped == deal.price.coins { return (offer, "Fair enough.") }
-  retort = if deal.reason is :round_trip(trip) {
+  retort = if deal.reason is :round_trip(_) {
     is_rounded = going.rounded_down(wares) <= deal.price.coins <= going.rounded_up(wares)
-    if trip.lap > 0 { "You again?" } else if is_rounded { "No fractions!" } else { "Nice try!" }
+    if deal.is_return_visit {
+      "You again?"
+    } else if is_rounded {
+      "No fractions!"
+    } else {
+      "Nice try!"
+    }
   } else if deal.is_buying {
     "In a hurry?"
   } else {

@@ -2,7 +2,7 @@ import random
 import ../rules/buttons { Hop }
 import ../rules/favors { Favors }
 import ../rules/happenings { Happening }
-import ../rules/people { grown_ups }
+import ../rules/people { Villager, grown_ups }
 import ../rules/pip
 import ../rules/samples { cake, leak, opened_market, play, purchase }
 
@@ -57,6 +57,35 @@ test "fractions are blamed only for a price that's less than one coin from the c
   })
 
   expect times_blamed > 0
+}
+
+test "on the first day, Alder doesn't say that he has seen Pip before" {
+  var village = Village(4)
+  while village.deal_on_stage() is not some(Deal { visitor: :pip, host: :alder, .. }) {
+    village.step()
+  }
+
+  :haggle(deal) = village.scene else panic("they aren't haggling")
+  expect village.homes.day == 0
+  expect banter(deal, village.board.rate(deal.pair)).1 == "Nice try! Make it 6."
+}
+
+test "Pip is known at just the doors where she has dealt on that run, even if it's interrupted" {
+  var met = List<Villager>(), times_known = 0
+  play(each(0..6), meddling: each(0.0, 0.2), (_, village) => {
+    if village.scene is :pip_rests(_) { met.clear() }
+    :haggle(deal) = village.scene else return
+    if deal.visitor != :pip { return }
+    answer = banter(deal, village.board.rate(deal.pair)).1
+    if answer != "Fair enough." {
+      expect answer.starts_with("You again?") == met.has(deal.host)
+    }
+
+    if answer.starts_with("You again?") { times_known += 1 }
+    met.push(deal.host)
+  })
+
+  expect times_known > 0
 }
 
 test "all through a lap, its caption gives the same three deals" {
