@@ -26,6 +26,16 @@ test "a rate appears only when its swap does" {
   expect tab.texts(css(".verdict")) == ["Shut. A round trip breaks even."]
 }
 
+test "at the first supper, the words by the rates say that Pip is done for the day" {
+  set_time_limit(120s)
+  tab = visit()
+  watch_until(tab, "Pip squints")
+  expect tab.texts(css(".verdict")) == ["Open! 6 buttons → 3 eggs → a favor → 8 back."]
+  watch_until(tab, "for supper")
+  expect tab.texts(css(".verdict"))
+    == ["Open! 4½ buttons → 3 eggs → a favor → 6 back. Pip is done for the day."]
+}
+
 test "nothing happens while it's paused" {
   tab = visit()
   tab.click("Pause")

@@ -221,6 +221,11 @@ fn Village.glance(edit self) -> Scene? {
   @send_pip(none)
 }
 
+// Whether she won't look at the board again before morning, unless you meddle.
+pub fn Village.is_pip_done(self) -> Bool {
+  @agenda.first_where(cue => cue is :glance | :pip(_) | :dawn) is some(:dawn)
+}
+
 // `so_far` is the lap that she's about to run, if she's already out. Should somebody else have
 // traded since her last one, she has to read the board again.
 fn Village.send_pip(edit self, so_far: Trip?) -> Scene? {

@@ -3,6 +3,7 @@ import ../art/square { ink_of }
 import ../rules/money { Pair }
 import ../theater
 import ../words/amounts
+import ../words/narrator
 
 pub view Rates() {
   <section class="sheet rates" aria-label="Rates">
@@ -17,7 +18,7 @@ pub view Rates() {
       </button>
     }
     <p class="verdict" class.open={theater.show.village.board.rates()?.opening() is not none}>
-      {amounts.verdict(theater.show.village.board.rates())}
+      {narrator.verdict(theater.show.village)}
     </p>
   </section>
 }

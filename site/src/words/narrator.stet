@@ -78,6 +78,13 @@ fn pips_day(board: Board, profit: Int) -> Text {
   "{ending} {takings}"
 }
 
+// The words by the rates. A gap that Pip is leaving until tomorrow mustn't look overlooked.
+pub fn verdict(village: Village) -> Text {
+  rates = village.board.rates()
+  is_left_open = rates?.opening() is not none and village.is_pip_done()
+  "{amounts.verdict(rates)}{if is_left_open { " Pip is done for the day." } else { "" }}"
+}
+
 fn yank(favors: [Favor]) -> Text {
   var names = List<Text>()
   for favor in favors { names.push_unique(favor.debtor.title) }

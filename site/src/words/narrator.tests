@@ -200,3 +200,18 @@ test "a yank's caption has the holder pulling, and the debtors out of bed" {
   expect yank(favors.strings)
     == "Wren calls in 3 favors, and yanks Bram and Gran out of bed to bring in the harvest!"
 }
+
+test "Pip is said to be done only if she is, and always when supper finds the triangle open" {
+  play(each(0..3), days: 8, meddling: each(0.0, 0.1), (_, village) => {
+    is_said = verdict(village).ends_with("Pip is done for the day.")
+    is_open = verdict(village).starts_with("Open!")
+    if village.scene is :supper(_) { expect is_said == is_open }
+    if not is_said { return }
+    expect is_open
+    var later = copy village
+    while later.homes.day == village.homes.day {
+      expect later.scene != :pip_notices and later.deal_on_stage()?.visitor != Villager.pip
+      later.step()
+    }
+  })
+}
