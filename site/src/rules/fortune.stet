@@ -160,7 +160,7 @@ fn trip(edit homes: Homes, edit rng: Rng) -> Outcome? {
   Outcome { who, count }
 }
 
-// Everyone sews, and the news is about the one who has least left to spend.
+// Everyone sews, and the news is about whoever sewed most, and of those, who has least left.
 fn button_up(edit homes: Homes) -> Outcome? {
   claim if result is some(sewer) {
     homes.pocket(sewer.who) == (old homes).pocket(sewer.who) - sewer.count
@@ -180,7 +180,8 @@ fn button_up(edit homes: Homes) -> Outcome? {
     if count > 0 { sewers.push(Outcome { who, count }) }
   }
 
-  sewers.min_by(sewer => homes.pocket(sewer.who))
+  busiest = try sewers.max_by(sewer => (sewer.count, -homes.pocket(sewer.who)))
+  Outcome { ..busiest, elsewhere: sewers.sum(sewer => sewer.count) - busiest.count }
 }
 
 fn unbutton(edit homes: Homes, first: Villager) -> Outcome? {

@@ -13,6 +13,19 @@ test "buttons come off coats at the thaw, and vanish onto them at first frost" {
   expect grown_ups.all(who => homes.coat(who) == on_coat and homes.pocket(who) == 18 - on_coat)
 }
 
+test "the frost's news is of whoever sewed most, and of those the emptiest pocket" {
+  var homes = Homes()
+  _ = strike(:thaw, edit homes)
+  homes.day = 5
+
+  // Bram has just one button to sew. The rest sew four, which leaves Wren and Alder two each.
+  homes.move_buttons(15, :pocket(:bram), :pocket(:pip), :gift)
+  homes.move_buttons(10, :pocket(:wren), :pocket(:pip), :gift)
+  homes.move_buttons(10, :pocket(:alder), :pocket(:pip), :gift)
+  expect strike(:frost, edit homes)
+    == Happening { day: 5, who: :wren, incident: :frost, count: 4, elsewhere: 21 }
+}
+
 test "only stale eggs spoil" {
   var homes = Homes()
   expect strike(:spoiled, edit homes) is none

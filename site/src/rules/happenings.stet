@@ -31,7 +31,7 @@ pub table Incident | good: Good | wants_more: Bool {
 }
 
 // `count` is how many eggs, buttons or strings it involved, where it involved any. When eggs go
-// off, `elsewhere` is how many went with them in other people's baskets.
+// off or the frost comes, `elsewhere` is how many more the neighbors lost or sewed on.
 pub data Happening {
   day: Day,
   who: Villager,

@@ -7,6 +7,7 @@ pub fn news(happening: Happening) -> Text {
   (name, their) = (happening.who.title, happening.who.their)
   (eggs, buttons) = (amount(happening.count, :egg), amount(happening.count, :button))
   frost = if is_hard_winter(happening.day) { "A cruel frost!" } else { "First frost!" }
+  total = happening.count + happening.elsewhere
   others = if happening.elsewhere > 0 {
     " The neighbors lose {happening.elsewhere} more."
   } else {
@@ -25,7 +26,7 @@ pub fn news(happening: Happening) -> Text {
     :glut => "{name}'s basket is overflowing, with {eggs} in it."
     :heat => "It's scorching, and {name} has {eggs} that won't keep."
     :lent_hen => "You lend {name} a hen, who lays {eggs} on the spot."
-    :frost => "{frost} Everyone sews, and {name} puts {buttons} on {their} coat."
+    :frost => "{frost} {name} sews {buttons} on {their} coat, and the village sews {total} in all."
     :magpie => "A magpie steals {buttons} from {name}, and drops them down a neighbor's chimney."
     :thaw => "It thaws! Everyone unpicks their coat, and {name} pockets {buttons}."
     :wager => "{name} wins {buttons} on the snail race."

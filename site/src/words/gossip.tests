@@ -12,7 +12,7 @@ test of_bram {
   :glut      => "Bram's basket is overflowing, with 3 eggs in it."
   :heat      => "It's scorching, and Bram has 3 eggs that won't keep."
   :lent_hen  => "You lend Bram a hen, who lays 3 eggs on the spot."
-  :frost     => "First frost! Everyone sews, and Bram puts 3 buttons on his coat."
+  :frost     => "First frost! Bram sews 3 buttons on his coat, and the village sews 3 in all."
   :magpie    => "A magpie steals 3 buttons from Bram, and drops them down a neighbor's chimney."
   :thaw      => "It thaws! Everyone unpicks their coat, and Bram pockets 3 buttons."
   :wager     => "Bram wins 3 buttons on the snail race."

@@ -147,6 +147,12 @@ test "outside a swap, a caption's numbers add up to all that came, went or moved
   play(each(0..6), meddling: each(0.0, 0.2), (before, after) => {
     (changed, words) = (things_changed(before, after), caption(after))
     if changed == 0 or after.scene is :swap(_) { return }
+    if after.scene is :news(news) and news.incident == :frost {
+      most = Villager.all.map(who => after.homes.coat(who) - before.homes.coat(who)).max()
+      expect numbers_in(words) is [own, total] and own == most and total == changed
+      return
+    }
+
     told = if words.contains("an egg") { 1 } else { numbers_in(words).sum() }
 
     // These say in so many words that others have a share, and give the figure for one of them.
