@@ -42,9 +42,10 @@ pub fn draw(steady: Marker, show: Show, followed: ButtonId?) {
   yards.slack_strings(marker, village.homes.goods.favors.strings, actors)
   for who in Villager.all { yards.yard(marker, village.homes, who, show.clock) }
   weather.falling_things(marker, show)
-  square.triangle(marker, village.board, just_swapped, show.clock)
   weather.night(marker, show)
 
+  // Whatever is drawn after the night stays bright.
+  square.triangle(marker, village.board, just_swapped, show.clock)
   if village.scene is :yank(favors) { yards.taut_strings(marker, favors, actors) }
   for actor in actors {
     folk.person(marker, actor, outfit(village, actor.who), show.clock)

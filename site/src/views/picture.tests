@@ -191,6 +191,20 @@ test "a swap rewrites its own card in the square, and no other" {
   expect after[0] == before[0] and after[1] == before[1] and after[2] != before[2]
 }
 
+test "night dims the grass, and not the triangle or its cards" {
+  set_time_limit(120s)
+  tab = visit()
+  watch_until(tab, "Hattie gives Odile")
+  grass_by_day = ink_at(tab, 60, 370)
+  tab.click("1x")
+  expect becomes_true(5s, () => caption(tab).contains("for supper"))
+  wait(1500ms)
+  expect ink_at(tab, 60, 370).g < grass_by_day.g - 60
+  for spot in Pair.all.map(pair => jaws.label(pair).moved(58, -18)) + [Point(600, 440)] {
+    expect ink_at(tab, spot.x, spot.y).r > 220
+  }
+}
+
 test "Bram's favor ties a string of his color between him and Hattie" {
   set_time_limit(120s)
   tab = visit()
