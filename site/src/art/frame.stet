@@ -13,9 +13,9 @@ import ../rules/village { Village }
 import ../stage/cast
 import ../stage/show { Show }
 
-pub fn draw(steady: Marker, show: Show, followed: ButtonId?) {
+pub fn draw(steady: Marker, show: Show, followed: ButtonId?, is_large_print: Bool) {
   claim square.triangle called and business.draw called and yards.slack_strings called
-  claim before square.triangle(_, board, _, _) { board == show.village.board }
+  claim before square.triangle(_, board, _, _, _) { board == show.village.board }
   claim before yards.slack_strings(_, favors, _) {
     favors == show.village.homes.goods.favors.strings
   }
@@ -45,7 +45,7 @@ pub fn draw(steady: Marker, show: Show, followed: ButtonId?) {
   weather.night(marker, show)
 
   // Whatever is drawn after the night stays bright.
-  square.triangle(marker, village.board, just_swapped, show.clock)
+  square.triangle(marker, village.board, just_swapped, show.clock, is_large_print)
   if village.scene is :yank(favors) { yards.taut_strings(marker, favors, actors) }
   for actor in actors {
     folk.person(marker, actor, outfit(village, actor.who), show.clock)

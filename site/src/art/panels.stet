@@ -26,7 +26,7 @@ const ground = 282.0
 
 pub fn paint(canvas: HTMLCanvasElement, drawing: Drawing, day: Day) {
   claim before jaws.tips(gape) { drawing == :gap(gape) }
-  claim before square.placard(_, pair, price, is_fresh) {
+  claim before square.placard(_, pair, price, is_fresh, _) {
     drawing is :rate(moved, was, now)
       and pair == moved
       and if is_fresh { price == now } else { price == was }

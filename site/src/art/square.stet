@@ -16,7 +16,7 @@ pub table ink_of(pair: Pair) -> Literal {
 }
 
 // The jaws jump, and don't glide, so that no frame shows them shut while a round trip would pay.
-pub fn triangle(marker: Marker, board: Board, just_swapped: Pair?, clock: F64) {
+pub fn triangle(marker: Marker, board: Board, just_swapped: Pair?, clock: F64, is_large_print: Bool) {
   // The sides run to tips that were placed by the board's own angle, however small that is.
   claim before jaws.tips(gape) { gape == (board.rates()?.gape() else 0) }
   claim before side(_, from, to, _) {
@@ -28,7 +28,7 @@ pub fn triangle(marker: Marker, board: Board, just_swapped: Pair?, clock: F64) {
   claim before mouth(_, _, _, shown) { shown == board.rates()?.opening() }
   claim before corners(_, _, _, shown) { shown == board.rates()?.opening() }
   claim before going(way, _, _) { way == board.rates()?.opening()?.way }
-  claim before placard(_, pair, price, _) { price == board.rate(pair) }
+  claim before placard(_, pair, price, _, _) { price == board.rate(pair) }
   claim every shown: Pair { placard(pair: shown) called }
 
   rates = board.rates()
@@ -44,7 +44,9 @@ pub fn triangle(marker: Marker, board: Board, just_swapped: Pair?, clock: F64) {
     }
 
     if opening is some(open) { arrows(marker, going(open.way, from, to), clock) }
-    marker.at(jaws.label(pair), () => placard(marker, pair, board.rate(pair), just_swapped == pair))
+    marker.at(jaws.card(pair, is_large_print).middle, () => {
+      placard(marker, pair, board.rate(pair), just_swapped == pair, is_large_print: is_large_print)
+    })
   }
 
   corners(marker, left, right, opening)
@@ -161,17 +163,33 @@ fn tip_labels(opening: Opening) -> (Text, Text) {
   if opening.way == :eggs_first { (start, end) } else { (end, start) }
 }
 
-// A rate, written on a card that's about 150 across and 66 down.
-pub fn placard(marker: Marker, pair: Pair, price: Price?, is_fresh: Bool) {
+// A rate, written on its card.
+pub fn placard(marker: Marker, pair: Pair, price: Price?, is_fresh: Bool, is_large_print: Bool = false) {
+  spec halves = amounts.split_units(pair, price)
   claim if price is some(known) { Marker.write(text: amounts.figure(known)) called }
-  claim emblem(good: pair.coin) called and Marker.write(text: amounts.units(pair, price)) called
+  claim emblem(good: pair.coin) called
+  claim Marker.write(text: amounts.units(pair, price)) called
+    or (Marker.write(text: halves.0) called and Marker.write(text: halves.1) called)
 
-  marker.box(-76, -32, 76, 33, if is_fresh { yellow } else { paper })
-  marker.line([(-64, 29), (64, 29)], ink: ink_of(pair), width: 5)
+  card = jaws.card(pair, is_large_print)
+  (right, bottom) = (card.size.x / 2.0, card.size.y / 2.0)
+  marker.box(-right, -bottom, right, bottom + 1.0, if is_fresh { yellow } else { paper })
+  marker.line([(12.0 - right, bottom - 3.0), (right - 12.0, bottom - 3.0)], ink: ink_of(pair), width: 5)
+
   figure = price.map(known => amounts.figure(known)) else "?"
-  marker.write(figure, -14, -11, 34)
-  marker.at(Point(marker.measure(figure, 34) / 2.0 + 4.0, -11), () => emblem(marker, pair.coin))
-  marker.write(amounts.units(pair, price), 0, 15, 14.5)
+  marker.at(Point(0, -bottom), size: card.figure / 34.0, () => {
+    marker.write(figure, -14, 21, 34)
+    marker.at(Point(marker.measure(figure, 34) / 2.0 + 4.0, 21), () => emblem(marker, pair.coin))
+  })
+
+  last_line = bottom - 10.0 - card.units / 2.0
+  if card.is_split {
+    (coins, per_ware) = amounts.split_units(pair, price)
+    marker.write(coins, 0, last_line - card.units, card.units)
+    marker.write(per_ware, 0, last_line, card.units)
+  } else {
+    marker.write(amounts.units(pair, price), 0, last_line, card.units)
+  }
 }
 
 test "the arrows lead from buttons to whatever is bought first" {

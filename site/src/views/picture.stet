@@ -18,7 +18,11 @@ import ../words/amounts
 // A hidden tab gets no frames, so a long gap between two counts as a short one.
 const longest_frame_ms = 250.0
 
+// In a picture that's fewer pixels across than this, the cards' usual print is too small to read.
+const narrowest_for_small_print = 700.0
+
 var zoom = Zoom.new()
+var is_large_print = false
 
 // What could be seen of the village in the latest frame, if any of it could.
 var in_view: Sight? = none
@@ -60,10 +64,11 @@ pub view Picture() {
           />
         }
         for pair in Pair.all {
+          card = jaws.card(pair, @is_large_print)
           <Hotspot
             label="Why so many {amounts.units(pair, none)}?"
-            middle={jaws.label(pair)}
-            size={Point(160, 74)}
+            middle={card.middle}
+            size={card.size.moved(8, 10)}
             on.press={theater.open_overlay(:comic(pair))}
           />
         }
@@ -118,7 +123,9 @@ fn play(canvas: HTMLCanvasElement) {
     }
 
     last_frame = now
-    frame.draw(easel.start_frame(theater.show.village.homes.day), theater.show, theater.followed)
+    @is_large_print = canvas.get_bounding_client_rect().width < narrowest_for_small_print
+    marker = easel.start_frame(theater.show.village.homes.day)
+    frame.draw(marker, theater.show, theater.followed, @is_large_print)
   }
 }
 

@@ -191,6 +191,21 @@ test "a swap rewrites its own card in the square, and no other" {
   expect after[0] == before[0] and after[1] == before[1] and after[2] != before[2]
 }
 
+test "on a phone, the cards have large print, and all of each can be tapped" {
+  (width, is_large) = each((390, true), (1440, false))
+  tab = visit()
+  tab.resize(width, 900)
+  wait(1s)
+
+  // In large print, "eggs to the favor" reaches past both edges of the usual card.
+  for left in [480.0, 686.0] {
+    expect black_along(tab, Point(left, 642), Point(left + 34.0, 642)).has(true) == is_large
+  }
+
+  scale = tab.bounding_box(css("#village")).width / 1200.0
+  expect (tab.bounding_box("Why so many eggs to the favor?").width > 270.0 * scale) == is_large
+}
+
 test "night dims the grass, and not the triangle or its cards" {
   set_time_limit(120s)
   tab = visit()

@@ -41,8 +41,13 @@ fn fraction(top: Int, bottom: Int) -> Text {
 
 // The words that follow a rate's figure.
 pub fn units(pair: Pair, price: Price?) -> Text {
+  (coins, per_ware) = split_units(pair, price)
+  "{coins} {per_ware}"
+}
+
+pub fn split_units(pair: Pair, price: Price?) -> (Text, Text) {
   coins = price.map(known => noun(pair.coin, known.each())) else "{pair.coin.name}s"
-  "{coins} to the {pair.ware.name}"
+  (coins, "to the {pair.ware.name}")
 }
 
 fn noun(good: Good, count: F64) -> Text {
