@@ -2,6 +2,8 @@
 import widgets/dialog
 import widgets/toasts
 import widgets/tooltips
+import ./rules/favors { Favors }
+import ./rules/oats { Oats }
 import ./rules/village { Village }
 import ./theater
 import ./views/books { Books }
@@ -16,6 +18,9 @@ import ./words/narrator
 // No handler can move the story on. Only the picture's own frames do.
 claim never uses Village.step except [theater.tick]
 claim never uses theater.tick except [picture.play]
+
+// No favor is called in without its sack.
+claim never uses Favors.call_in except [Oats.bring_in]
 
 view Page() {
   <main class="light">

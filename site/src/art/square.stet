@@ -16,7 +16,13 @@ pub table ink_of(pair: Pair) -> Literal {
 }
 
 // The jaws jump, and don't glide, so that no frame shows them shut while a round trip would pay.
-pub fn triangle(marker: Marker, board: Board, just_swapped: Pair?, clock: F64, is_large_print: Bool) {
+pub fn triangle(
+  marker: Marker,
+  board: Board,
+  just_swapped: Pair?,
+  clock: F64,
+  is_large_print: Bool,
+) {
   // The sides run to tips that were placed by the board's own angle, however small that is.
   claim before jaws.tips(gape) { gape == (board.rates()?.gape() else 0) }
   claim before side(_, from, to, _) {
@@ -164,7 +170,13 @@ fn tip_labels(opening: Opening) -> (Text, Text) {
 }
 
 // A rate, written on its card.
-pub fn placard(marker: Marker, pair: Pair, price: Price?, is_fresh: Bool, is_large_print: Bool = false) {
+pub fn placard(
+  marker: Marker,
+  pair: Pair,
+  price: Price?,
+  is_fresh: Bool,
+  is_large_print: Bool = false,
+) {
   spec halves = amounts.split_units(pair, price)
   claim if price is some(known) { Marker.write(text: amounts.figure(known)) called }
   claim emblem(good: pair.coin) called
@@ -174,7 +186,11 @@ pub fn placard(marker: Marker, pair: Pair, price: Price?, is_fresh: Bool, is_lar
   card = jaws.card(pair, is_large_print)
   (right, bottom) = (card.size.x / 2.0, card.size.y / 2.0)
   marker.box(-right, -bottom, right, bottom + 1.0, if is_fresh { yellow } else { paper })
-  marker.line([(12.0 - right, bottom - 3.0), (right - 12.0, bottom - 3.0)], ink: ink_of(pair), width: 5)
+  marker.line(
+    [(12.0 - right, bottom - 3.0), (right - 12.0, bottom - 3.0)],
+    ink: ink_of(pair),
+    width: 5,
+  )
 
   figure = price.map(known => amounts.figure(known)) else "?"
   marker.at(Point(0, -bottom), size: card.figure / 34.0, () => {

@@ -21,7 +21,7 @@ pub fn darkness(show: Show) -> F64 {
   by_day = if show.village.feast() == :lanterns { 0.3 } else { 0.0 }
   dusk = ease(show.progress() * 2.5)
   max(by_day, match show.village.scene {
-    :dawn(_, _) if show.village.homes.day > 0 => 1.0 - dusk
+    :dawn(_, _, _) if show.village.homes.day > 0 => 1.0 - dusk
     :supper(_) => dusk
     :party if by_day > 0.0 => min(dusk, ease((1.0 - show.progress()) * 6.0))
     :yank(_) => 1.0

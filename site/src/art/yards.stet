@@ -1,9 +1,9 @@
-// What everybody owns, where it can be seen: eggs, hens, Pip's jar, and the strings between them.
+// What everybody owns, where it can be seen: eggs, oats, hens, Pip's jar and the strings.
 import math { pi }
 import ./animals
 import ./coinage
 import ./houses { color_of }
-import ./inks { brown, tan }
+import ./inks { brown, tan, yellow }
 import ./marker { Corner, Marker, scatter }
 import ../point { Point }
 import ../rules/buttons { ButtonId }
@@ -21,6 +21,13 @@ pub fn yard(marker: Marker, homes: Homes, who: Villager, clock: F64) {
 
   claim before basket(_, eggs) { eggs == homes.basket(who) }
   claim before jar(_, buttons) { buttons == homes.goods.buttons.ids_at(:pocket(who)) }
+  claim sack.calls.size == homes.oats.count(who)
+
+  for at in reverse 0..homes.oats.count(who) {
+    (row, column) = (at / 3, [0.0, -1.0, 1.0][at % 3])
+    spot = plan.oat_store(who).moved(column * 22.0 + F64(row % 2) * 7.0, F64(row) * -19.0)
+    marker.at(spot, () => sack(marker))
+  }
 
   house = plan.house(who)
   marker.at(house.moved(plan.inward(house) * -88.0, -4), () => {
@@ -73,6 +80,13 @@ pub fn basket(marker: Marker, eggs: Int) {
     ink: brown,
     width: 2.5,
   )
+}
+
+fn sack(marker: Marker) {
+  marker.polygon([(-8, -35), (8, -35), (0, -22)], yellow, width: 2.5)
+  marker.blob([(-4, -28), (4, -28), (15, -12), (13, 2), (-13, 2), (-15, -12)], yellow, width: 3)
+  marker.line([(-5, -27), (5, -27)], ink: brown, width: 4)
+  marker.line([(-4, -16), (0, -10), (0, -4), (0, -10), (4, -16)], ink: brown, width: 2.5)
 }
 
 // The jar holds thirty buttons, and any more heap up over its rim.

@@ -17,7 +17,7 @@ test "eggs come and go only as the scene says, and under its heading" {
   play(each(0..6), meddling: each(0.0, 0.2), (before, after) => {
     entered = List.filled_by(5, at => egg_books(after)[at] - egg_books(before)[at])
     match after.scene {
-      :dawn(laid, _) => expect entered == [laid, 0, 0, 0, 0]
+      :dawn(laid, _, _) => expect entered == [laid, 0, 0, 0, 0]
       :supper(eaten) => expect entered == [0, eaten, 0, 0, 0]
       :news(news) if news.incident is :spoiled | :turning => {
         // Everyone's stale eggs go off together, and the news is of whoever lost most.
@@ -54,7 +54,7 @@ fn is_shown(hop: Hop, village: Village) -> Bool {
       parties = if deal.is_buying { (from, to) } else { (to, from) }
       swap == number and parties == (deal.visitor, deal.host)
     }
-    (:dawn(_, _), :sewn, :pocket(from), :coat(to)) => from == to
+    (:dawn(_, _, _), :sewn, :pocket(from), :coat(to)) => from == to
     (:news(news), :sewn, :pocket(from), :coat(to)) => news.incident == :frost and from == to
     (:news(news), :unpicked, :coat(from), :pocket(to)) => news.incident == :thaw and from == to
     (:news(news), :magpie, :pocket(from), :pocket(_)) =>
@@ -84,8 +84,22 @@ test "a string changes hands only in a swap, and is called in only by a yank" {
         expect favors == tied.filter(favor => favor.holder == favors[0].holder)
         expect left == tied.filter(favor => favor.holder != favors[0].holder)
       }
-      :dawn(_, _) if before.feast() == :harvest => expect tied.is_empty() and left.is_empty()
+      :dawn(_, _, _) if before.feast() == :harvest => expect tied.is_empty() and left.is_empty()
       else => expect left == tied
+    }
+  })
+}
+
+test "a sack comes and goes only as the scene says, and never changes hands" {
+  play(each(0..6), meddling: each(0.0, 0.2), (before, after) => {
+    (was, now) = (before.homes.oats, after.homes.oats)
+    match after.scene {
+      :yank(favors) => for who in Villager.all {
+        expect now.count(who) == was.count(who) + favors.count(favor => favor.holder == who)
+      }
+      :dawn(_, _, sown) if after.feast() == :thaw =>
+        expect sown == was.sacks.size and now.sown == was.sown + sown and now.sacks.is_empty()
+      else => expect now == was
     }
   })
 }

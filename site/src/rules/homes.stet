@@ -2,6 +2,7 @@
 import ./buttons { Hop, Passage, Place }
 import ./calendar { Day, feast_on, is_hard_winter }
 import ./goods { Goods }
+import ./oats { Oats }
 import ./people { Villager, grown_ups }
 
 pub type Plumage = grown | chick | lent
@@ -9,7 +10,7 @@ pub type Plumage = grown | chick | lent
 // `since` is the day that she hatched or arrived.
 pub data Hen { keeper: Villager, plumage: Plumage = :grown, since: Day = 0 }
 
-pub data Homes { day: Day = 0, goods: Goods, hens: List<Hen> }
+pub data Homes { day: Day = 0, goods: Goods, hens: List<Hen>, oats: Oats = Oats() }
 
 pub const hens_to_lend = 3
 const days_to_grow_or_go_home = 2

@@ -13,7 +13,7 @@ import ./people { Villager }
 import ./pip
 
 pub type Scene =
-  | dawn(laid: Int, sewn: Int)
+  | dawn(laid: Int, sewn: Int, sacks_sown: Int)
   | news(Happening)
   | haggle(Deal)
   | swap(number: Int)
@@ -57,7 +57,7 @@ pub fn Village.new(seed: Int) -> Village {
   claim result.board.swaps.is_empty()
 
   var homes = Homes()
-  scene = Scene.dawn(laid: homes.gather_eggs(), sewn: 0)
+  scene = Scene.dawn(laid: homes.gather_eggs(), sewn: 0, sacks_sown: 0)
   openers: List<Cue> = [
     opener(:bram, :hattie, :favor_in_eggs, is_buying: false),
     opener(:wren, :mungo, :egg_in_buttons),
@@ -177,7 +177,8 @@ fn Village.wake(edit self) -> Scene {
   snips = @untold().filter(happening => happening.incident is :snipped | :shivering)
   sewn = @homes.pass_night(unaware: snips.map(snip => snip.who))
   @agenda.append(plan_day(@feast()))
-  :dawn(@homes.gather_eggs(), sewn)
+  sacks_sown = if @feast() == :thaw { @homes.oats.sow() } else { 0 }
+  :dawn(@homes.gather_eggs(), sewn, sacks_sown)
 }
 
 fn Village.suffer(edit self, incident: Incident) -> Scene? {
@@ -252,9 +253,9 @@ fn Village.start_lap(edit self, trip: Trip) -> Scene? {
   none
 }
 
-// On harvest night, each holder in turn pulls in all their strings.
+// On harvest night, each holder in turn pulls in all their strings, and gets a sack for each.
 fn Village.yank(edit self) -> Scene? {
   holder = (try @homes.goods.favors.strings.first()).holder
   @agenda.insert(0, :yank)
-  :yank(@homes.goods.favors.call_in(holder))
+  :yank(@homes.oats.bring_in(edit @homes.goods.favors, holder))
 }

@@ -164,7 +164,7 @@ test "left alone, Pip runs once a day at most, so a later gap stays open overnig
   play(each(0..8), days: 32, (_, village) => {
     is_shut = village.board.rates()?.gape() == 0
     match village.scene {
-      :dawn(_, _) => was_shut = false
+      :dawn(_, _, _) => was_shut = false
       :pip_notices => {
         expect not days_run.has(village.homes.day)
         days_run.push(village.homes.day)

@@ -33,7 +33,12 @@ pub fn card(pair: Pair, is_large_print: Bool) -> Card {
   tall = Card { ..plain, size: Point(192, 128), figure: 48, units: 33, is_split: true }
   match pair {
     :egg_in_buttons => Card { ..tall, middle: Point(378, 432) }
-    :favor_in_eggs => Card { ..tall, middle: Point(600, 618), size: Point(272, 94), is_split: false }
+    :favor_in_eggs => Card {
+      ..tall,
+      middle: Point(600, 618),
+      size: Point(272, 94),
+      is_split: false,
+    }
     :favor_in_buttons => Card { ..tall, middle: Point(822, 432) }
   }
 }

@@ -46,6 +46,18 @@ pub table hen_run(who: Villager) -> Point {
   :pip    => Point(60, 560)
 }
 
+// The middle of the foot of each villager's pile of sacks.
+pub table oat_store(who: Villager) -> Point {
+  :hattie => Point(272, 212)
+  :bram   => Point(506, 140)
+  :odile  => Point(696, 160)
+  :mungo  => Point(928, 212)
+  :wren   => Point(990, 452)
+  :gran   => Point(1076, 648)
+  :alder  => Point(124, 648)
+  :pip    => Point(212, 452)
+}
+
 // 1 where the square is to the right, and -1 where it's to the left.
 pub fn inward(point: Point) -> F64 {
   if point.x < square.x { 1.0 } else { -1.0 }

@@ -71,7 +71,7 @@ fn Show.length(self) -> F64 {
   match @village.scene {
     :haggle(_) => haggling
     :swap(_) => swapping
-    :dawn(_, _) | :supper(_) => 2.5
+    :dawn(_, _, _) | :supper(_) => 2.5
     :party => 6.0
     else => 3.6
   }
@@ -80,7 +80,7 @@ fn Show.length(self) -> F64 {
 test "a long gap between frames doesn't skip a scene" {
   var show = Show(1)
   show.advance(2.0, whole_village)
-  expect show.village.scene is :dawn(_, _) and show.progress() == 0.8
+  expect show.village.scene is :dawn(_, _, _) and show.progress() == 0.8
   show.advance(600.0, whole_village)
   expect show.village.scene is :haggle(_) and show.progress() == 0.0
 }

@@ -1,4 +1,4 @@
-// The village's books, where every button, egg and favor can be counted.
+// The village's books, where every button, egg, favor and sack can be counted.
 import fields
 import extra/data_table
 import widgets/dialog
@@ -6,7 +6,7 @@ import ../rules/homes { Homes }
 import ../rules/people { Villager }
 import ../theater
 
-data Account { name: Text, pocket: Int, coat: Int, eggs: Int, owes: Int, owed: Int }
+data Account { name: Text, pocket: Int, coat: Int, eggs: Int, owes: Int, owed: Int, sacks: Int }
 
 Account is fields.Fields
 
@@ -18,6 +18,7 @@ fn accounts_of(homes: Homes) -> List<Account> {
     eggs: homes.basket(who),
     owes: homes.goods.favors.owed_by(who),
     owed: homes.goods.favors.held_by(who),
+    sacks: homes.oats.count(who),
   })
 }
 
@@ -30,6 +31,7 @@ pub view Books() {
     data_table.column("eggs", "Eggs", numeric: true),
     data_table.column("owes", "Owes", numeric: true),
     data_table.column("owed", "Is owed", numeric: true),
+    data_table.column("sacks", "Sacks", numeric: true),
   ]
   live table = data_table.table(@accounts, account => account.name, @columns)
 
@@ -45,9 +47,11 @@ pub view Books() {
 // astray.
 view Sums(accounts: [Account]) {
   live eggs = theater.show.village.homes.goods.eggs
+  live oats = theater.show.village.homes.oats
   live in_pockets = accounts.sum(account => account.pocket)
   live on_coats = accounts.sum(account => account.coat)
   live in_baskets = accounts.sum(account => account.eggs)
+  live by_houses = accounts.sum(account => account.sacks)
 
   <dl class="sums">
     <dt>"Buttons"</dt>
@@ -60,6 +64,11 @@ view Sums(accounts: [Account]) {
     <dt>"Favors"</dt>
     <dd>
       "{accounts.sum(account => account.owes)} owing = {accounts.sum(account => account.owed)} owed"
+    </dd>
+    <dt>"Sacks"</dt>
+    <dd>
+      "{@by_houses} by houses + {@oats.eaten} eaten + {@oats.sown} sown = "
+      "{@oats.brought_in} brought in"
     </dd>
   </dl>
 }

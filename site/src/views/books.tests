@@ -12,17 +12,18 @@ test "the books show the three opening swaps" {
     "102 in pockets + 42 on coats = 144",
     "28 in baskets + 0 eaten + 0 spoiled + 0 hatched + 0 broken = 28 laid",
     "2 owing = 2 owed",
+    "0 by houses + 0 eaten + 0 sown = 0 brought in",
   ]
   cells = tab.texts(css("tbody :is(td, th)"))
-  expect cells.chunks(6).list().map(row => row.join(" ")) == [
-    "Hattie 12 6 5 0 1",
-    "Bram 12 6 5 1 0",
-    "Odile 12 6 4 0 0",
-    "Mungo 18 6 3 0 0",
-    "Wren 6 6 5 0 0",
-    "Gran 18 6 4 1 0",
-    "Alder 6 6 2 0 1",
-    "Pip 18 0 0 0 0",
+  expect cells.chunks(7).list().map(row => row.join(" ")) == [
+    "Hattie 12 6 5 0 1 0",
+    "Bram 12 6 5 1 0 0",
+    "Odile 12 6 4 0 0 0",
+    "Mungo 18 6 3 0 0 0",
+    "Wren 6 6 5 0 0 0",
+    "Gran 18 6 4 1 0 0",
+    "Alder 6 6 2 0 1 0",
+    "Pip 18 0 0 0 0 0",
   ]
 }
 

@@ -5,6 +5,8 @@ import ../rules/triangle { Opening, Rates }
 
 pub fn amount(count: Int, good: Good) -> Text { count.with_noun(good.name, "{good.name}s") }
 
+pub fn sacks(count: Int) -> Text { "{count.with_noun("sack", "sacks")} of oats" }
+
 pub fn lot(goods: Lot) -> Text {
   if goods == Lot { good: :favor, count: 1 } { "a favor" } else { amount(goods.count, goods.good) }
 }

@@ -1,5 +1,5 @@
 // The caption under each scene, and what people say as they haggle.
-import ./amounts { amount, figure, lot }
+import ./amounts { amount, figure, lot, sacks }
 import ./gossip
 import ../rules/board { Board }
 import ../rules/calendar { is_hard_winter }
@@ -11,7 +11,7 @@ import ../rules/village { Village }
 pub fn caption(village: Village) -> Text {
   if village.deal_on_stage()?.reason is some(:round_trip(trip)) { return lap(village, trip) }
   match village.scene {
-    :dawn(laid, sewn) => dawn(village, laid, sewn)
+    :dawn(laid, sewn, sacks_sown) => dawn(village, laid, sewn, sacks_sown)
     :news(happening) => gossip.news(happening)
     :haggle(deal) => "{deal.visitor.title} goes to haggle with {deal.host.title}."
     :swap(number) => "{handover(village.board.swaps[number].deal)} {effect(village.board, number)}"
@@ -25,14 +25,15 @@ pub fn caption(village: Village) -> Text {
   }
 }
 
-fn dawn(village: Village, laid: Int, sewn: Int) -> Text {
+fn dawn(village: Village, laid: Int, sewn: Int, sacks_sown: Int) -> Text {
   if village.homes.day == 0 {
     return "The square is blank. There are no rates until somebody swaps."
   }
 
   weather = if is_hard_winter(village.homes.day) { " It's a hard winter." } else { "" }
   sewing = if sewn > 0 { " Last night's sewing took {amount(sewn, :button)}." } else { "" }
-  "{village.feast().title}.{weather} The hens lay {amount(laid, :egg)}.{sewing}"
+  sowing = if sacks_sown > 0 { " The village sows the {sacks(sacks_sown)} left over." } else { "" }
+  "{village.feast().title}.{weather} The hens lay {amount(laid, :egg)}.{sewing}{sowing}"
 }
 
 pub fn handover(deal: Deal) -> Text {
@@ -88,7 +89,7 @@ pub fn verdict(village: Village) -> Text {
 fn yank(favors: [Favor]) -> Text {
   var names = List<Text>()
   for favor in favors { names.push_unique(favor.debtor.title) }
-  "{favors[0].holder.title} calls in {amount(favors.size, :favor)}, and yanks {names.join(" and ")} out of bed to bring in the harvest!"
+  "{favors[0].holder.title} calls in {amount(favors.size, :favor)}, and yanks {names.join(" and ")} out of bed to bring in {sacks(favors.size)}!"
 }
 
 // The visitor's offer at the chalked rate, and the host's answer.

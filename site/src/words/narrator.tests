@@ -128,10 +128,11 @@ test "the dawn's caption tells of buttons that were sewn on overnight" {
     == "Hatching Day. The hens lay 14 eggs. Last night's sewing took 2 buttons."
 }
 
-// How many eggs were laid or lost, and how many buttons moved, all added together.
+// How many eggs and sacks came or went, and how many buttons moved, all added together.
 fn things_changed(before: Village, after: Village) -> Int {
   (was, now) = (before.homes.goods, after.homes.goods)
   var changed = (now.eggs.fresh.size - was.eggs.fresh.size).abs()
+  changed += (after.homes.oats.sacks.size - before.homes.oats.sacks.size).abs()
   for id, button in now.buttons.all {
     if button.place != was.buttons.all[id].place { changed += 1 }
   }
@@ -147,6 +148,11 @@ test "outside a swap, a caption's numbers add up to all that came, went or moved
   play(each(0..6), meddling: each(0.0, 0.2), (before, after) => {
     (changed, words) = (things_changed(before, after), caption(after))
     if changed == 0 or after.scene is :swap(_) { return }
+    if after.scene is :yank(_) {
+      expect numbers_in(words) == [changed, changed]  // It gives the favors, and then the sacks.
+      return
+    }
+
     if after.scene is :news(news) and news.incident == :frost {
       most = Villager.all.map(who => after.homes.coat(who) - before.homes.coat(who)).max()
       expect numbers_in(words) is [own, total] and own == most and total == changed
@@ -204,7 +210,7 @@ test "a yank's caption has the holder pulling, and the debtors out of bed" {
   favors.pay(:gran, :wren)
   favors.pay(:bram, :wren)
   expect yank(favors.strings)
-    == "Wren calls in 3 favors, and yanks Bram and Gran out of bed to bring in the harvest!"
+    == "Wren calls in 3 favors, and yanks Bram and Gran out of bed to bring in 3 sacks of oats!"
 }
 
 test "Pip is said to be done only if she is, and always when supper finds the triangle open" {
