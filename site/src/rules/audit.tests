@@ -18,7 +18,7 @@ test "eggs come and go only as the scene says, and under its heading" {
     entered = List.filled_by(5, at => egg_books(after)[at] - egg_books(before)[at])
     match after.scene {
       :dawn(laid, _, _) => expect entered == [laid, 0, 0, 0, 0]
-      :supper(eaten) => expect entered == [0, eaten, 0, 0, 0]
+      :supper(supper) => expect entered == [0, supper.eggs, 0, 0, 0]
       :news(news) if news.incident is :spoiled | :turning => {
         // Everyone's stale eggs go off together, and the news is of whoever lost most.
         losses = Villager.all.map(who => before.homes.basket(who) - after.homes.basket(who))
@@ -99,6 +99,13 @@ test "a sack comes and goes only as the scene says, and never changes hands" {
       }
       :dawn(_, _, sown) if after.feast() == :thaw =>
         expect sown == was.sacks.size and now.sown == was.sown + sown and now.sacks.is_empty()
+      :supper(supper) if after.feast().is_cold => {
+        expect now.eaten == was.eaten + supper.porridge
+        for who in Villager.all {
+          eats = before.homes.basket(who) == 0 and was.count(who) > 0
+          expect now.count(who) == was.count(who) - (if eats { 1 } else { 0 })
+        }
+      }
       else => expect now == was
     }
   })

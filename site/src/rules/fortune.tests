@@ -89,3 +89,9 @@ test "a snip is a windfall in warm weather, and a hardship in the cold" {
     == Happening { day, who: :gran, incident, count: 6 }
   expect homes.coat(:gran) == 0 and homes.pocket(:gran) == 18
 }
+
+test "in a hard winter's deep snow, a lent hen lays on the spot, but not at dawn" {
+  var homes = Homes { ..Homes(), day: 14, hens: [] }
+  _ = interfere(edit homes, :lend_hen, :wren)
+  expect homes.gather_eggs() == 0 and homes.basket(:wren) == 2 + 5
+}

@@ -4,13 +4,22 @@ import ./calendar { Day, feast_on, is_hard_winter }
 import ./goods { Goods }
 import ./oats { Oats }
 import ./people { Villager, grown_ups }
+import ./winter { Winter }
 
 pub type Plumage = grown | chick | lent
 
 // `since` is the day that she hatched or arrived.
 pub data Hen { keeper: Villager, plumage: Plumage = :grown, since: Day = 0 }
 
-pub data Homes { day: Day = 0, goods: Goods, hens: List<Hen>, oats: Oats = Oats() }
+pub data Homes {
+  day: Day = 0,
+  goods: Goods,
+  hens: List<Hen>,
+  oats: Oats = Oats(),
+  winter: Winter = Winter {},
+}
+
+pub data Supper { eggs: Int = 0, porridge: Int = 0, hungry: List<Villager> = [] }
 
 pub const hens_to_lend = 3
 const days_to_grow_or_go_home = 2
@@ -84,22 +93,44 @@ pub fn Homes.gather_eggs(edit self) -> Int {
   @goods.eggs.laid - before
 }
 
-// In a hard winter, only every third hen lays.
+// In a hard winter, only every third hen lays, and none does in the deep snow.
 fn clutch(day: Day, perch: Int) -> Size {
   if is_hard_winter(day) {
-    return if perch % 3 == 0 { 1 } else { 0 }
+    return if perch % 3 == 0 and feast_on(day) != :deep_snow { 1 } else { 0 }
   }
 
   if feast_on(day).season is :spring | :summer { 2 } else { 1 }
 }
 
-// Everyone who has an egg eats one. Returns how many did.
-pub fn Homes.eat_supper(edit self) -> Int {
+pub fn Homes.has_no_food(self, who: Villager) -> Bool {
+  @basket(who) == 0 and @oats.count(who) == 0
+}
+
+// Each grown-up who has an egg eats one. In the cold, the rest have porridge or go hungry.
+pub fn Homes.eat_supper(edit self) -> Supper {
   claim @goods.eggs.has_lost_only(:eaten, old @goods.eggs)
 
-  diners = grown_ups.filter(who => @basket(who) > 0)
-  for who in diners { @goods.eggs.lose(who, 1, :eaten) }
-  diners.size
+  is_cold = feast_on(@day).is_cold
+  var supper = Supper { hungry: grown_ups.filter(who => is_cold and @has_no_food(who)) }
+  for who in grown_ups {
+    if @basket(who) > 0 {
+      @goods.eggs.lose(who, 1, :eaten)
+      supper.eggs += 1
+    } else if is_cold and @oats.count(who) > 0 {
+      @oats.eat(who)
+      supper.porridge += 1
+    }
+  }
+
+  @winter.hungry = supper.hungry
+  @winter.missed.extend(supper.hungry)
+  supper
+}
+
+// At the Thaw's dawn, nobody is hungry any more. Returns how many sacks were left to sow.
+pub fn Homes.end_winter(edit self) -> Int {
+  @winter = Winter {}
+  @oats.sow()
 }
 
 // Pip hands out her year's winnings, each button to whoever has fewest. Returns how many.

@@ -1,5 +1,5 @@
 test "hens lay less as the year goes on, and hardly at all in a hard winter" {
-  (day, laid) = each((0, 14), (4, 7), (6, 7), (14, 3))
+  (day, laid) = each((0, 14), (4, 7), (6, 7), (13, 3), (14, 0), (15, 3))
   var homes = Homes { ..Homes(), day }
   expect homes.gather_eggs() == laid
 }
@@ -26,4 +26,23 @@ test "a snipped coat is mended overnight, to suit the weather" {
   homes.move_buttons(6, :coat(:gran), :pocket(:gran), :snipped)
   homes.pass_night()
   expect homes.coat(:gran) == sewn and homes.pocket(:gran) == 18 - sewn
+}
+
+test "a cold supper is an egg, or else a sack, or else nothing, and a warm one is only eggs" {
+  day = each(0..16)
+  var homes = Homes { ..Homes(), day }
+  for who in [Villager.bram, :wren] { homes.goods.eggs.lose(who, 2, :broken) }
+  for who in [Villager.hattie, :wren, :wren] {
+    homes.goods.favors.pay(:gran, who)
+    _ = homes.oats.bring_in(edit homes.goods.favors, who)
+  }
+
+  supper = homes.eat_supper()
+  if day % 8 >= 5 {
+    expect supper == Supper { eggs: 5, porridge: 1, hungry: [:bram] }
+    expect homes.oats.sacks == [:hattie, :wren] and homes.winter.missed == [:bram]
+  } else {
+    expect supper == Supper { eggs: 5 }
+    expect homes.oats.sacks.size == 3 and homes.winter == Winter {}
+  }
 }

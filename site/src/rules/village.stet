@@ -7,7 +7,7 @@ import ./favors { Favor }
 import ./fortune { Meddle, befall, chances, headline, interfere }
 import ./happenings { Happening, Incident }
 import ./haggle { find_deal }
-import ./homes { Homes }
+import ./homes { Homes, Supper }
 import ./money { Pair, customary }
 import ./people { Villager }
 import ./pip
@@ -21,7 +21,7 @@ pub type Scene =
   | pip_notices
   | pip_rests(profit: Int)
   | party
-  | supper(eaten: Int)
+  | supper(Supper)
   | yank(List<Favor>)
 
 // Something that's due to be played. Some cues turn out to have nothing to show.
@@ -177,7 +177,7 @@ fn Village.wake(edit self) -> Scene {
   snips = @untold().filter(happening => happening.incident is :snipped | :shivering)
   sewn = @homes.pass_night(unaware: snips.map(snip => snip.who))
   @agenda.append(plan_day(@feast()))
-  sacks_sown = if @feast() == :thaw { @homes.oats.sow() } else { 0 }
+  sacks_sown = if @feast() == :thaw { @homes.end_winter() } else { 0 }
   :dawn(@homes.gather_eggs(), sewn, sacks_sown)
 }
 

@@ -71,6 +71,7 @@ fn Show.length(self) -> F64 {
   match @village.scene {
     :haggle(_) => haggling
     :swap(_) => swapping
+    :supper(_) if @village.feast().is_cold => 5.0
     :dawn(_, _, _) | :supper(_) => 2.5
     :party => 6.0
     else => 3.6

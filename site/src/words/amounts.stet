@@ -11,6 +11,11 @@ pub fn lot(goods: Lot) -> Text {
   if goods == Lot { good: :favor, count: 1 } { "a favor" } else { amount(goods.count, goods.good) }
 }
 
+pub fn listed(items: [Text]) -> Text {
+  if items.size <= 2 { return items.join(" and ") }
+  "{items[..items.size - 1].join(", ")} and {items[items.size - 1]}"
+}
+
 // The coins for one ware.
 pub fn figure(price: Price) -> Text { mixed_number(price.coins, price.wares) }
 

@@ -1,10 +1,11 @@
 // The caption under each scene, and what people say as they haggle.
-import ./amounts { amount, figure, lot, sacks }
+import ./amounts { amount, figure, listed, lot, sacks }
 import ./gossip
 import ../rules/board { Board }
 import ../rules/calendar { is_hard_winter }
 import ../rules/deals { Deal, Trip }
 import ../rules/favors { Favor }
+import ../rules/homes { Supper }
 import ../rules/money { Price }
 import ../rules/village { Village }
 
@@ -20,7 +21,8 @@ pub fn caption(village: Village) -> Text {
     :pip_rests(profit) => pips_day(village.board, profit)
     :party if village.feast() == :wedding => "The scarecrows are married, and everybody dances."
     :party => "It's the longest night, and the whole village carries lanterns round the square."
-    :supper(eaten) => "The village eats {amount(eaten, :egg)} for supper, and goes to bed."
+    :supper(supper) if village.feast().is_cold => cold_supper(supper)
+    :supper(supper) => "The village eats {amount(supper.eggs, :egg)} for supper, and goes to bed."
     :yank(favors) => yank(favors)
   }
 }
@@ -31,9 +33,21 @@ fn dawn(village: Village, laid: Int, sewn: Int, sacks_sown: Int) -> Text {
   }
 
   weather = if is_hard_winter(village.homes.day) { " It's a hard winter." } else { "" }
+  laying = if laid > 0 { "The hens lay {amount(laid, :egg)}." } else { "Not one hen lays." }
   sewing = if sewn > 0 { " Last night's sewing took {amount(sewn, :button)}." } else { "" }
   sowing = if sacks_sown > 0 { " The village sows the {sacks(sacks_sown)} left over." } else { "" }
-  "{village.feast().title}.{weather} The hens lay {amount(laid, :egg)}.{sewing}{sowing}"
+  "{village.feast().title}.{weather} {laying}{sewing}{sowing}"
+}
+
+fn cold_supper(supper: Supper) -> Text {
+  bowls = supper.porridge.with_noun("bowl", "bowls")
+  hungry = match supper.hungry {
+    [] => "Nobody goes"
+    [only] => "{only.title} goes"
+    else => "{listed(supper.hungry.map(who => "{who.title}"))} go"
+  }
+
+  "The village eats {amount(supper.eggs, :egg)} and {bowls} of porridge for supper. {hungry} to bed hungry."
 }
 
 pub fn handover(deal: Deal) -> Text {

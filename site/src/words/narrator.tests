@@ -227,3 +227,20 @@ test "Pip is said to be done only if she is, and always when supper finds the tr
     }
   })
 }
+
+test cold_supper {
+  Supper { eggs: 6, porridge: 1 }                                =>
+    "The village eats 6 eggs and 1 bowl of porridge for supper. Nobody goes to bed hungry."
+  Supper { eggs: 6, hungry: [:alder] }                           =>
+    "The village eats 6 eggs and 0 bowls of porridge for supper. Alder goes to bed hungry."
+  Supper { eggs: 1, porridge: 3, hungry: [:bram, :wren, :gran] } => "The village eats 1 egg and 3 bowls of porridge for supper. Bram, Wren and Gran go to bed hungry."
+}
+
+test "at the first Wedding, four baskets are empty, and nobody is hungry" {
+  var village = Village(4)
+  while village.scene != :party { village.step() }
+  expect grown_ups.count(who => village.homes.basket(who) == 0) == 4
+  village.step()
+  expect caption(village) == "The village eats 3 eggs for supper, and goes to bed."
+  expect village.homes.winter.hungry.is_empty()
+}
