@@ -25,6 +25,7 @@ pub fn draw(marker: Marker, happening: Happening, clock: F64) {
     }
     :cake => cake(marker)
     :sniffles => mug(marker, wiggle)
+    :bare_cupboard => cupboard(marker, wiggle)
     :glut =>
       marker.at(Point(0, 0), size: 1.4, turn: wiggle * 0.05, () => yards.basket(marker, count))
     :heat => {
@@ -117,6 +118,21 @@ fn mug(marker: Marker, wiggle: F64) {
   marker.ring(24, -22, 12, 11, width: 5)
   marker.box(-22, -42, 22, 0, teal)
   fumes(marker, gray, wiggle)
+}
+
+// Its door hangs open, and there's nothing inside but a spider.
+fn cupboard(marker: Marker, wiggle: F64) {
+  for x in [-22.0, 22.0] { marker.line([(x, -10), (x, 0)], width: 6) }
+  marker.box(-30, -92, 30, -8, brown)
+  marker.box(-23, -85, 23, -15, cream, width: 2.5)
+  for y in [-54.0, -34.0] { marker.line([(-23, y), (23, y)], ink: brown, width: 4) }
+  marker.polygon([(30, -92), (54, -99), (54, -2), (30, -8)], tan)
+  marker.dot(47, -50, 2.5)
+  marker.line([(4, -85), (4, -69)], width: 1.5)
+  marker.at(Point(4, -68.0 + wiggle * 2.0), () => {
+    for y in [-4.0, 0.0, 4.0] { marker.line([(-8, y), (8, -y)], width: 1.5) }
+    marker.dot(0, 0, 4)
+  })
 }
 
 fn needle(marker: Marker, wiggle: F64) {

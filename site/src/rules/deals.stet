@@ -24,6 +24,9 @@ pub data Deal {
 
   // Whether Pip has already dealt with this host since she left home.
   is_return_visit: Bool = false,
+
+  // For a supper egg, how many the village's baskets held, if that was too few.
+  scarce_eggs: Int? = none,
 } where visitor != host and (pair.ware != :favor or price.wares == 1)
 
 pub fn Deal.wares(self) -> Lot { Lot { good: @pair.ware, count: @price.wares } }

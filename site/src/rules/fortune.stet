@@ -57,7 +57,7 @@ spec fn is_true_news(news: Happening, before: Homes, after: Homes) -> Bool {
       after.pocket(who) == before.pocket(who) + count
     :tangled => after.goods.favors.held_by(who) == count
     :fox => after.hens.size == before.hens.size - count
-    :cake | :sniffles | :leak | :goat | :ripe | :snowed_in | :idle => count == 0
+    :cake | :sniffles | :leak | :goat | :ripe | :snowed_in | :idle | :bare_cupboard => count == 0
   }
 }
 
@@ -83,6 +83,7 @@ pub fn befall(incident: Incident, edit homes: Homes, edit rng: Rng) -> Happening
     :ripe => Outcome { who: :mungo }
     :leak | :goat | :snowed_in | :idle => Outcome { who: anyone }
     :lent_hen | :snipped | :shivering => none  // These take a meddler.
+    :bare_cupboard => none                     // This comes with a cold supper, and never by luck.
   }
 
   Outcome { who, count, elsewhere } = try outcome

@@ -11,6 +11,7 @@ pub table Incident | good: Good | wants_more: Bool {
   tripped          | :egg       | true
   cake             | :egg       | true
   sniffles         | :egg       | true
+  bare_cupboard    | :egg       | true
   turning          | :egg       | false
   glut             | :egg       | false
   heat             | :egg       | false

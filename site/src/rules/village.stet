@@ -2,6 +2,7 @@
 import random { Rng }
 import ./board { Board }
 import ./calendar { Feast, feast_on }
+import ./cupboards
 import ./deals { Deal, Trip }
 import ./favors { Favor }
 import ./fortune { Meddle, befall, chances, headline, interfere }
@@ -31,6 +32,7 @@ type Cue =
   | chance
   | news(Happening)
   | errand(Happening)
+  | supper_errand(Happening)
   | haggle(Deal)
   | glance
   | pip(Trip?)
@@ -50,6 +52,9 @@ pub type Village {
 
   // While Pip is out, how many swaps there had been when she left home.
   pip_left_after: Int? = none,
+
+  // Those who have found no egg for tonight's supper, since any meddling was last told.
+  turned_away: List<Villager> = [],
 }
 
 // The board starts blank, so the first morning opens with one swap of each pair.
@@ -162,13 +167,14 @@ fn Village.play(edit self, cue: Cue) -> Scene? {
     :dawn => @wake()
     :incident(incident) => @suffer(incident)
     :chance => @take_a_chance()
-    :news(happening) => Scene.news(happening)
+    :news(happening) => @tell_of_meddling(happening)
     :errand(happening) => @run_errand(happening)
+    :supper_errand(happening) => @look_for_supper(happening)
     :haggle(deal) => Scene.haggle(deal)
     :glance => @glance()
     :pip(trip) => @send_pip(trip)
     :party => Scene.party
-    :supper => Scene.supper(@homes.eat_supper())
+    :supper => @call_to_supper()
     :yank => @yank()
   }
 }
@@ -206,6 +212,39 @@ fn Village.take_a_chance(edit self) -> Scene? {
 fn Village.run_errand(edit self, happening: Happening) -> Scene {
   deal = find_deal(happening, @board, @homes.goods, edit @rng) else return :no_takers(happening)
   :haggle(deal)
+}
+
+// Meddling changes things, so whoever found no egg for supper gets to try again.
+fn Village.tell_of_meddling(edit self, happening: Happening) -> Scene {
+  @turned_away.clear()
+  :news(happening)
+}
+
+// In the cold, supper waits while those with nothing to eat go out, one at a time.
+fn Village.call_to_supper(edit self) -> Scene {
+  if @next_to_go_out() is some(who) {
+    happening = Happening { day: @homes.day, who, incident: :bare_cupboard }
+    @agenda.replace_range(0, 0, [:supper_errand(happening), :supper])
+    return :news(happening)
+  }
+
+  @turned_away.clear()
+  :supper(@homes.eat_supper())
+}
+
+// Having been turned away never keeps somebody at home while there's an egg to be had.
+fn Village.next_to_go_out(self) -> Villager? {
+  if not @feast().is_cold { return none }
+  is_egg_spare = cupboards.seller(@homes) is not none
+  cupboards.queue(@homes).first_where(who => is_egg_spare or not @turned_away.has(who))
+}
+
+fn Village.look_for_supper(edit self, happening: Happening) -> Scene? {
+  // You may have lent them a hen while they stood at the cupboard.
+  if not @homes.has_no_food(happening.who) { return none }
+  if cupboards.find_egg(happening, @board, @homes) is some(deal) { return :haggle(deal) }
+  @turned_away.push(happening.who)
+  :no_takers(happening)
 }
 
 fn Village.shake_hands(edit self, deal: Deal) -> Scene {

@@ -1,6 +1,32 @@
 import ./buttons { gross }
+import ./goods { Goods }
 import ./money { Good, Price }
-import ./samples { play }
+import ./people { grown_ups }
+import ./samples { opened_market, play, purchase }
+
+// A village with only supper left of its day, and 10 buttons in each grown-up's pocket. A favor is
+// 3 eggs or 6 buttons.
+pub fn before_supper(
+  baskets: [Int],
+  day: Int = 6,
+  four_eggs_cost: Int = 8,
+  seed: Int = 1,
+) -> Village {
+  var market = opened_market(), homes = Homes { day, goods: Goods(), hens: [] }
+  glut = Happening { day: 0, who: :bram, incident: :glut }
+  market.goods.eggs.lay(:bram, 4, 0)
+  market.settle(Deal { ..purchase(glut, :egg_in_buttons, 4, four_eggs_cost), is_buying: false })
+  for at, who in grown_ups {
+    homes.goods.eggs.lay(who, baskets[at], day)
+    homes.sew_up_to(who, 8)
+  }
+
+  plan = plan_day(feast_on(day))
+  agenda = plan[(plan.find(:supper) else panic("no supper"))..]
+  Village { homes, board: market.board, scene: :party, agenda, rng: random.new(seed) }
+}
+
+pub fn arrange(edit village: Village, change: fn(edit Homes)) { change(edit village.homes) }
 
 // Somebody who can't see the books, and notes down only what the scenes show.
 type Onlooker {

@@ -21,6 +21,7 @@ pub fn news(happening: Happening) -> Text {
     :tripped => "{name} trips over a favor, and breaks {eggs}."
     :cake => "{name} has promised to bake the wedding cake."
     :sniffles => "{name} has the sniffles, and only eggnog will do."
+    :bare_cupboard => "{name}'s cupboard is bare, with no eggs and no oats for supper."
     :turning =>
       "{name} has kept too many eggs too long, and has to throw out {happening.count}.{others}"
     :glut => "{name}'s basket is overflowing, with {eggs} in it."
@@ -44,27 +45,28 @@ pub fn news(happening: Happening) -> Text {
 
 // What they cry when it happens, and then what they make up their mind to do.
 pub table lines(incident: Incident) -> (Str, Str) {
-  :spoiled   => ("Pee-yew!", "I must have fresh eggs.")
-  :hatched   => ("My breakfast!", "I need eggs that keep still.")
-  :fox       => ("Come back here!", "Now I'll have to buy my eggs.")
-  :tripped   => ("Whoops!", "I need eggs with the insides in.")
-  :cake      => ("Five tiers?!", "I need eggs, at any price.")
-  :sniffles  => ("Achoo!", "I deed sub eggs.")
-  :turning   => ("What a pong!", "I must sell the rest before they turn.")
-  :glut      => ("Not another one!", "These eggs have got to go.")
-  :heat      => ("They're cooking!", "Eggs! Cheap eggs! Quickly!")
-  :lent_hen  => ("For me?", "I'd better sell some eggs.")
-  :frost     => ("Brrr!", "I need buttons for my pocket.")
-  :magpie    => ("Stop, thief!", "I need more buttons.")
-  :thaw      => ("Spring at last!", "Buttons are for spending!")
-  :wager     => ("Go on, Gerald!", "Easy come, easy go.")
-  :gift      => ("Bless that child!", "I'll treat myself.")
-  :snipped   => ("Hey!", "Loose buttons? I may as well spend them.")
-  :leak      => ("Drip. Drip. Drip.", "I need a favor, and a ladder.")
-  :goat      => ("Not my socks!", "I need a favor from someone brave.")
-  :ripe      => ("All of it?", "I need a favor by tonight.")
-  :snowed_in => ("Where's it gone?", "I need a favor, and a shovel.")
-  :shivering => ("C-c-cold!", "I need a favor, and a fireside.")
-  :tangled   => ("Mmmf!", "I've got to be rid of a favor.")
-  :idle      => ("Ho hum.", "I'd do anyone a favor, cheap.")
+  :spoiled       => ("Pee-yew!", "I must have fresh eggs.")
+  :hatched       => ("My breakfast!", "I need eggs that keep still.")
+  :fox           => ("Come back here!", "Now I'll have to buy my eggs.")
+  :tripped       => ("Whoops!", "I need eggs with the insides in.")
+  :cake          => ("Five tiers?!", "I need eggs, at any price.")
+  :sniffles      => ("Achoo!", "I deed sub eggs.")
+  :bare_cupboard => ("Not a crumb!", "I need an egg for my supper.")
+  :turning       => ("What a pong!", "I must sell the rest before they turn.")
+  :glut          => ("Not another one!", "These eggs have got to go.")
+  :heat          => ("They're cooking!", "Eggs! Cheap eggs! Quickly!")
+  :lent_hen      => ("For me?", "I'd better sell some eggs.")
+  :frost         => ("Brrr!", "I need buttons for my pocket.")
+  :magpie        => ("Stop, thief!", "I need more buttons.")
+  :thaw          => ("Spring at last!", "Buttons are for spending!")
+  :wager         => ("Go on, Gerald!", "Easy come, easy go.")
+  :gift          => ("Bless that child!", "I'll treat myself.")
+  :snipped       => ("Hey!", "Loose buttons? I may as well spend them.")
+  :leak          => ("Drip. Drip. Drip.", "I need a favor, and a ladder.")
+  :goat          => ("Not my socks!", "I need a favor from someone brave.")
+  :ripe          => ("All of it?", "I need a favor by tonight.")
+  :snowed_in     => ("Where's it gone?", "I need a favor, and a shovel.")
+  :shivering     => ("C-c-cold!", "I need a favor, and a fireside.")
+  :tangled       => ("Mmmf!", "I've got to be rid of a favor.")
+  :idle          => ("Ho hum.", "I'd do anyone a favor, cheap.")
 }

@@ -5,6 +5,7 @@ import ../rules/board { Board }
 import ../rules/calendar { is_hard_winter }
 import ../rules/deals { Deal, Trip }
 import ../rules/favors { Favor }
+import ../rules/happenings { Happening }
 import ../rules/homes { Supper }
 import ../rules/money { Price }
 import ../rules/village { Village }
@@ -16,6 +17,8 @@ pub fn caption(village: Village) -> Text {
     :news(happening) => gossip.news(happening)
     :haggle(deal) => "{deal.visitor.title} goes to haggle with {deal.host.title}."
     :swap(number) => "{handover(village.board.swaps[number].deal)} {effect(village.board, number)}"
+    :no_takers(happening) if happening.incident == :bare_cupboard =>
+      "{happening.who.title} finds nobody with an egg to spare. No swap, so no rate moves."
     :no_takers(happening) => "{happening.who.title} can't find a deal. No swap, so no rate moves."
     :pip_notices => "Pip squints at the triangle, and counts on her fingers."
     :pip_rests(profit) => pips_day(village.board, profit)
@@ -108,6 +111,10 @@ fn yank(favors: [Favor]) -> Text {
 
 // The visitor's offer at the chalked rate, and the host's answer.
 pub fn banter(deal: Deal, chalked: Price?) -> (Text, Text) {
+  if deal.reason is :need(Happening { incident: :bare_cupboard, .. }) and not deal.is_buying {
+    return ("A favor for just one egg?", "Short of buttons? Done.")
+  }
+
   going = chalked else deal.price
   wares = deal.price.wares
   hoped = max(if deal.is_buying { going.rounded_down(wares) } else { going.rounded_up(wares) }, 1)
@@ -128,6 +135,8 @@ pub fn banter(deal: Deal, chalked: Price?) -> (Text, Text) {
     } else {
       "Nice try!"
     }
+  } else if deal.scarce_eggs is not none {
+    "So few left!"
   } else if deal.is_buying {
     "In a hurry?"
   } else {

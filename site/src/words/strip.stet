@@ -43,7 +43,7 @@ pub fn panels(board: Board, swap: Int) -> List<Panel> {
     :custom => [
       Panel { drawing: :custom, caption: "With nothing chalked up yet, people go by custom." },
     ]
-    :need(happening) => [incident(happening), wish(happening)]
+    :need(happening) => [incident(happening), wish(happening, scarce_eggs: deal.scarce_eggs)]
     :round_trip(trip) => how_the_gap_opened(board, trip)
   }
 
@@ -57,17 +57,25 @@ fn incident(happening: Happening) -> Panel {
   Panel { drawing: :incident(happening), caption: gossip.news(happening) }
 }
 
-fn wish(happening: Happening) -> Panel {
+fn wish(happening: Happening, scarce_eggs: Int? = none) -> Panel {
   goods = if happening.incident.good == :favor {
     "a favor"
+  } else if happening.incident == :bare_cupboard {
+    "an egg"
   } else {
     "{happening.incident.good.name}s"
   }
 
   urge = if happening.incident.wants_more { "get" } else { "part with" }
+  snag = if scarce_eggs is some(eggs) {
+    "the whole village has only {amounts.amount(eggs, :egg)}"
+  } else {
+    "it shows"
+  }
+
   Panel {
     drawing: :wish(happening),
-    caption: "So {happening.who.title} is in a hurry to {urge} {goods}, and it shows.",
+    caption: "So {happening.who.title} is in a hurry to {urge} {goods}, and {snag}.",
   }
 }
 
