@@ -171,9 +171,10 @@ dialog {
 .toast { border: 3px solid var(--ink); border-radius: var(--wonky); background: var(--paper) }
 
 dialog.books { width: min(780px, 100vw - 20px) }
-.sums { clear: both; display: grid; grid-template-columns: auto 1fr; gap: 4px 14px; margin: 12px 0 }
-.sums dt, .sums dd { margin: 0; font-size: 18px }
-.sums dt { color: #c92318 }
+.books h3 { margin-top: 14px; font-size: 21px }
+.sums, .winters { clear: both; display: grid; grid-template-columns: auto 1fr; gap: 4px 14px; margin: 12px 0 }
+:is(.sums, .winters) :is(dt, dd) { margin: 0; font-size: 18px }
+:is(.sums, .winters) dt { color: #c92318 }
 
 .extras { display: flex; gap: 6px; margin-top: auto }
 .extras button { flex: 1 1 auto; padding: 0 4px; font-size: 15px; white-space: nowrap }

@@ -8,6 +8,7 @@ import ../rules/buttons { ButtonId }
 import ../rules/deals { Deal }
 import ../rules/money { Lot }
 import ../rules/people { Villager }
+import ../rules/winter { Winter }
 import ../stage/cast { Actor, whereabouts }
 import ../stage/plan
 import ../stage/show { Show }
@@ -34,6 +35,7 @@ pub fn draw(marker: Marker, show: Show, actors: [Actor]) {
     :pip_rests(profit) =>
       say(marker, actors, :pip, if profit > 0 { "{profit} for me!" } else { "Bother." })
     :yank(favors) => say(marker, actors, favors[0].holder, "Up you get!")
+    :winter_ends => looking_back(marker, actors, show.village.homes.winter)
     else => {}
   }
 }
@@ -46,6 +48,13 @@ fn prop(marker: Marker, actors: [Actor], happening: Happening, clock: F64) {
 fn say(marker: Marker, actors: [Actor], who: Villager, words: Str) {
   mouth = whereabouts(actors, who).moved(0, if who == :pip { -88.0 } else { -112.0 })
   speech(marker, words, mouth, plan.width)
+}
+
+fn looking_back(marker: Marker, actors: [Actor], winter: Winter) {
+  if winter.missed.is_empty() { say(marker, actors, :alder, "Nobody went hungry!") }
+  for who in Villager.all.filter(who => winter.missed.has(who)) {
+    say(marker, actors, who, "I missed {winter.missed_by(who)}.")
+  }
 }
 
 fn haggling(marker: Marker, show: Show, actors: [Actor], deal: Deal) {

@@ -24,7 +24,7 @@ pub fn darkness(show: Show) -> F64 {
     :dawn(_, _, _) if show.village.homes.day > 0 => 1.0 - dusk
     :supper(_) => dusk
     :party if by_day > 0.0 => min(dusk, ease((1.0 - show.progress()) * 6.0))
-    :yank(_) => 1.0
+    :yank(_) | :winter_ends => 1.0
     else => 0.0
   })
 }

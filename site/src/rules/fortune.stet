@@ -251,6 +251,7 @@ pub fn interfere(edit homes: Homes, meddle: Meddle, who: Villager) -> Happening?
     :lend_hen => {
       homes.hens.push(Hen { keeper: who, plumage: :lent, since: day })
       homes.goods.eggs.lay(who, lent_hens_eggs, day)
+      if feast_on(day).is_cold { homes.winter.hens_lent += 1 }
       Happening { day, who, incident: :lent_hen, count: lent_hens_eggs }
     }
     :snip_coat => {

@@ -17,6 +17,7 @@ pub data Homes {
   hens: List<Hen>,
   oats: Oats = Oats(),
   winter: Winter = Winter {},
+  past_winters: List<Winter> = [],
 }
 
 pub data Supper { eggs: Int = 0, porridge: Int = 0, hungry: List<Villager> = [] }
@@ -129,6 +130,7 @@ pub fn Homes.eat_supper(edit self) -> Supper {
 
 // At the Thaw's dawn, nobody is hungry any more. Returns how many sacks were left to sow.
 pub fn Homes.end_winter(edit self) -> Int {
+  @past_winters.push(@winter)
   @winter = Winter {}
   @oats.sow()
 }

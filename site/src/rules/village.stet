@@ -12,6 +12,7 @@ import ./homes { Homes, Supper }
 import ./money { Pair, customary }
 import ./people { Villager }
 import ./pip
+import ./winter { Winter }
 
 pub type Scene =
   | dawn(laid: Int, sewn: Int, sacks_sown: Int)
@@ -24,6 +25,7 @@ pub type Scene =
   | party
   | supper(Supper)
   | yank(List<Favor>)
+  | winter_ends
 
 // Something that's due to be played. Some cues turn out to have nothing to show.
 type Cue =
@@ -39,6 +41,7 @@ type Cue =
   | party
   | supper
   | yank
+  | winter_ends
 
 pub type Village {
   pub readonly homes: Homes,
@@ -82,13 +85,18 @@ fn plan_day(feast: Feast) -> List<Cue> {
   match feast {
     :wedding => [news] + market + [:party, :supper, :dawn]
     :harvest => [news] + market + [:supper, :yank, :dawn]
-    :lanterns => market + [:party, news, :supper, :dawn]
+    :lanterns => market + [:party, news, :supper, :winter_ends, :dawn]
     :hatching | :deep_snow => [news, :chance] + market + [:supper, :dawn]
     else => [news] + market + [:supper, :dawn]
   }
 }
 
 pub fn Village.feast(self) -> Feast { feast_on(@homes.day) }
+
+// One for each year, from the first. A winter is finished from its closing scene on.
+pub fn Village.finished_winters(self) -> List<Winter> {
+  if @scene == :winter_ends { @homes.past_winters + [@homes.winter] } else { @homes.past_winters }
+}
 
 // The deal that's being haggled over, or has just been made.
 pub fn Village.deal_on_stage(self) -> Deal? {
@@ -176,6 +184,7 @@ fn Village.play(edit self, cue: Cue) -> Scene? {
     :party => Scene.party
     :supper => @call_to_supper()
     :yank => @yank()
+    :winter_ends => Scene.winter_ends
   }
 }
 

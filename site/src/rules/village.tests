@@ -21,10 +21,21 @@ pub fn before_supper(
     homes.sew_up_to(who, 8)
   }
 
-  plan = plan_day(feast_on(day))
-  agenda = plan[(plan.find(:supper) else panic("no supper"))..]
-  Village { homes, board: market.board, scene: :party, agenda, rng: random.new(seed) }
+  Village {
+    homes,
+    board: market.board,
+    scene: :party,
+    agenda: evening_of(day),
+    rng: random.new(seed),
+  }
 }
+
+fn evening_of(day: Int) -> List<Cue> {
+  plan = plan_day(feast_on(day))
+  plan[(plan.find(:supper) else panic("every day has a supper"))..]
+}
+
+pub fn skip_to_supper(edit village: Village) { village.agenda = evening_of(village.homes.day) }
 
 pub fn arrange(edit village: Village, change: fn(edit Homes)) { change(edit village.homes) }
 

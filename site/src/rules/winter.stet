@@ -7,6 +7,7 @@ pub data Winter {
 
   // Each name is here once for every supper that they missed.
   missed: List<Villager> = [],
+  hens_lent: Int = 0,
 }
 
 pub fn Winter.missed_by(self, who: Villager) -> Int { @missed.count(other => other == who) }

@@ -91,6 +91,8 @@ fn mood_of(village: Village, who: Villager) -> Mood {
         :glad
     :pip_notices if who == :pip => :sly
     :pip_rests(profit) if who == :pip and profit > 0 => :glad
+    :winter_ends if village.homes.winter.missed.is_empty() => :glad
+    :winter_ends if village.homes.winter.missed.has(who) => :worried
     else => :calm
   }
 }

@@ -73,7 +73,7 @@ fn Show.length(self) -> F64 {
     :swap(_) => swapping
     :supper(_) if @village.feast().is_cold => 5.0
     :dawn(_, _, _) | :supper(_) => 2.5
-    :party => 6.0
+    :party | :winter_ends => 6.0
     else => 3.6
   }
 }

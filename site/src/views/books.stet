@@ -5,6 +5,7 @@ import widgets/dialog
 import ../rules/homes { Homes }
 import ../rules/people { Villager }
 import ../theater
+import ../words/narrator
 
 data Account { name: Text, pocket: Int, coat: Int, eggs: Int, owes: Int, owed: Int, sacks: Int }
 
@@ -40,7 +41,21 @@ pub view Books() {
     <h2>"All accounted for"</h2>
     <Sums accounts={@accounts}/>
     <data_table.Table table={@table} label="Who has what"/>
+    <Winters/>
   </dialog.Dialog>
+}
+
+view Winters() {
+  live winters = theater.show.village.finished_winters()
+
+  <h3>"Winters"</h3>
+  if @winters.is_empty() { <p>"No winter has finished yet."</p> }
+  <dl class="winters">
+    for at, winter in @winters key at {
+      <dt>"Year {at + 1}"</dt>
+      <dd>{narrator.reckoning(winter)}</dd>
+    }
+  </dl>
 }
 
 // The sums are added up from the table's own rows, so they would show anything that had gone

@@ -7,6 +7,8 @@ pub fn amount(count: Int, good: Good) -> Text { count.with_noun(good.name, "{goo
 
 pub fn sacks(count: Int) -> Text { "{count.with_noun("sack", "sacks")} of oats" }
 
+pub fn suppers(count: Int) -> Text { count.with_noun("supper", "suppers") }
+
 pub fn lot(goods: Lot) -> Text {
   if goods == Lot { good: :favor, count: 1 } { "a favor" } else { amount(goods.count, goods.good) }
 }

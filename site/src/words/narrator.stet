@@ -1,5 +1,5 @@
 // The caption under each scene, and what people say as they haggle.
-import ./amounts { amount, figure, listed, lot, sacks }
+import ./amounts { amount, figure, listed, lot, sacks, suppers }
 import ./gossip
 import ../rules/board { Board }
 import ../rules/calendar { is_hard_winter }
@@ -8,7 +8,9 @@ import ../rules/favors { Favor }
 import ../rules/happenings { Happening }
 import ../rules/homes { Supper }
 import ../rules/money { Price }
+import ../rules/people { Villager }
 import ../rules/village { Village }
+import ../rules/winter { Winter }
 
 pub fn caption(village: Village) -> Text {
   if village.deal_on_stage()?.reason is some(:round_trip(trip)) { return lap(village, trip) }
@@ -27,6 +29,7 @@ pub fn caption(village: Village) -> Text {
     :supper(supper) if village.feast().is_cold => cold_supper(supper)
     :supper(supper) => "The village eats {amount(supper.eggs, :egg)} for supper, and goes to bed."
     :yank(favors) => yank(favors)
+    :winter_ends => "Winter is over. {reckoning(village.homes.winter)}"
   }
 }
 
@@ -51,6 +54,15 @@ fn cold_supper(supper: Supper) -> Text {
   }
 
   "The village eats {amount(supper.eggs, :egg)} and {bowls} of porridge for supper. {hungry} to bed hungry."
+}
+
+// How a winter went, for its closing scene and for the books.
+pub fn reckoning(winter: Winter) -> Text {
+  misses = Villager.all
+    .filter(who => winter.missed.has(who))
+    .map(who => "{who.title} missed {suppers(winter.missed_by(who))}")
+  hunger = if misses.is_empty() { "Hooray, nobody went hungry!" } else { "{listed(misses)}." }
+  "{hunger} You lent {winter.hens_lent.with_noun("hen", "hens")} in the cold days."
 }
 
 pub fn handover(deal: Deal) -> Text {
