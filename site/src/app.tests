@@ -1,7 +1,9 @@
 import test_tabs { BoundingBox, BrowserTab, becomes_true, css, open_blank_tab, wait }
 import ./rules/board { Board }
 import ./rules/money { Pair }
-import ./visits { caption, rates, visit, watch_until }
+import ./rules/people { Villager }
+import ./stage/plan
+import ./visits { caption, ink_at, rates, visit, watch_until }
 import ./words/amounts
 import ./words/strip
 import ./words/travels
@@ -111,6 +113,65 @@ fn check_eggs(tab: BrowserTab, village: Village) {
   expect tab.texts(css(".sums dd"))[1]
     == "{eggs.fresh.size} in baskets + {eggs.eaten} eaten + {eggs.spoiled} spoiled + "
       + "{eggs.hatched} hatched + {eggs.broken} broken = {eggs.laid} laid"
+}
+
+// Those who have a yellow sack by their house.
+fn sacks_drawn(tab: BrowserTab) -> List<Villager> {
+  Villager.all.filter(who => {
+    ink = ink_at(tab, plan.oat_store(who).x + 7.0, plan.oat_store(who).y - 7.0)
+    ink.r > 220 and ink.b < 120
+  })
+}
+
+// Those who are standing on their doorstep with a blue bowl.
+fn bowls_drawn(tab: BrowserTab) -> List<Villager> {
+  Villager.all.filter(who => {
+    feet = plan.doorstep(who)
+    ink = ink_at(tab, feet.x + plan.inward(feet) * 36.0, feet.y - 36.0)
+    ink.b > 190 and ink.b > ink.r + 110
+  })
+}
+
+fn hurry_to(tab: BrowserTab, feast: Str) {
+  tab.click("1x")
+  tab.click(feast)
+  expect becomes_true(3m, () => tab.texts(css("[aria-current]")) == [feast])
+  wait(1500ms)
+  tab.click("Pause")
+}
+
+test "the first village's oats and hunger show in the picture, on the sheets and in the books" {
+  set_time_limit(10m)
+  tab = visit()
+  tab.click("Wren")
+  expect tab.texts(css(".larder")) == ["Has 0 sacks of oats."]
+  hurry_to(tab, "First Frost")
+  expect sacks_drawn(tab) == [:hattie, :mungo, :wren, :gran] and bowls_drawn(tab).is_empty()
+  expect tab.texts(css(".larder")) == ["Has 1 sack of oats. Has missed 0 suppers this winter."]
+  hurry_to(tab, "Deep Snow")
+  expect sacks_drawn(tab) == [:hattie, :mungo, :gran]
+  tab.click("The books")
+  expect tab.texts(css(".sums dd"))[3] == "3 by houses + 1 eaten + 0 sown = 4 brought in"
+  expect tab.is_visible("No winter has finished yet.")
+  tab.click("Close")
+  hurry_to(tab, "The Thaw")
+  expect caption(tab).ends_with("The village sows the 3 sacks of oats left over.")
+  tab.click("The books")
+  expect tab.texts(css(".sums dd"))[3] == "0 by houses + 1 eaten + 3 sown = 4 brought in"
+  tab.click("Close")
+
+  hurry_to(tab, "Lantern Night")
+  expect bowls_drawn(tab) == [:wren, :gran, :alder]
+  expect tab.texts(css(".larder")) == ["Has 0 sacks of oats. Has missed 1 supper this winter."]
+  hurry_to(tab, "The Thaw")
+  expect bowls_drawn(tab).is_empty()
+  tab.click("The books")
+  expect tab.texts(css(".winters > *")) == [
+    "Year 1",
+    "Hooray, nobody went hungry! You lent 0 hens in the cold days.",
+    "Year 2",
+    "Wren missed 2 suppers, Gran missed 2 suppers and Alder missed 2 suppers. You lent 0 hens in the cold days.",
+  ]
 }
 
 test "a new village starts blank, but only if you're sure" {

@@ -1,11 +1,12 @@
 // The villagers. Each is drawn about their feet, facing right, and stands about 100 units tall.
 import ./houses { color_of }
-import ./inks { black, brown, orange, peach, pink, red, white, yellow }
+import ./inks { black, blue, brown, orange, peach, pink, red, sky, white, yellow }
 import ./marker { Marker }
 import ../point { Point }
 import ../rules/buttons { ButtonId }
 import ../rules/people { Villager }
 import ../stage/cast { Actor, Mood }
+import ../stage/plan
 import ../words/button_box { look_of }
 
 // `winnings` is everything that Pip has ever made, which shows in what she wears.
@@ -34,11 +35,26 @@ pub fn person(marker: Marker, actor: Actor, outfit: Outfit, clock: F64) {
   })
 }
 
+// The hungry hold one out in front of them, and leave it on the step when they go to bed.
+pub fn empty_bowl(marker: Marker, who: Villager, actors: [Actor]) {
+  spot = match actors.first_where(actor => actor.who == who) {
+    some(actor) => actor.at.moved(actor.facing * 36.0, -30)
+    none => plan.door(who)
+  }
+
+  marker.at(spot, () => {
+    marker.polygon([(-24, -19), (24, -19), (19, -6), (9, 0), (-9, 0), (-19, -6)], blue)
+    marker.oval(0, -20, 24, 9, sky)
+    marker.curve([(-13, -13), (0, -24), (13, -13)], ink: blue, width: 2.5)
+  })
+}
+
 fn arms(marker: Marker, actor: Actor) {
   (elbow, hand) = match actor.mood {
     :glad | :shocked => ((26.0, -52.0), (31.0, -66.0))
     :worried => ((28.0, -46.0), (21.0, -60.0))
     :sly => ((29.0, -40.0), (19.0, -30.0))
+    :hungry => ((27.0, -40.0), (22.0, -34.0))
     :calm => ((22.0, -38.0), (26.0, -27.0))
   }
 
@@ -104,12 +120,13 @@ fn face(marker: Marker, mood: Mood) {
   for x in [-3.0, 9.0] {
     marker.dot(x, -2, if mood == :shocked { 3.0 } else { 2.2 })
     if mood == :sly { marker.line([(x - 4.0, -5), (x + 3.0, -4)], width: 2.5) }
+    if mood == :hungry { marker.line([(x, 3), (x, 7)], ink: blue, width: 3) }
   }
 
   match mood {
     :calm => marker.curve([(-2, 7), (3, 11), (8, 7)], width: 2.5)
     :glad => marker.blob([(-5, 4), (11, 4), (7, 13), (-1, 13)], red, width: 2)
-    :worried => marker.curve([(-2, 10), (3, 5), (8, 10)], width: 2.5)
+    :worried | :hungry => marker.curve([(-2, 10), (3, 5), (8, 10)], width: 2.5)
     :shocked => marker.dot(3, 9, 4.5)
     :sly => marker.curve([(-2, 9), (6, 11), (11, 5)], width: 2.5)
   }

@@ -31,6 +31,10 @@ pub fn draw(steady: Marker, show: Show, followed: ButtonId?, is_large_print: Boo
     tracker.magnifier(id: chosen, button: show.village.homes.goods.buttons.all[chosen]) called
   }
 
+  // The hungry have an empty bowl, and nobody else has.
+  claim every hungry in show.village.homes.winter.hungry { folk.empty_bowl(who: hungry) called }
+  claim before folk.empty_bowl(_, holder, _) { show.village.homes.winter.hungry.has(holder) }
+
   marker = Marker { ..steady, tremor: (show.clock * 4.0).floor().floor_mod(3.0) }
   village = show.village
   actors = cast.actors(show)
@@ -52,6 +56,7 @@ pub fn draw(steady: Marker, show: Show, followed: ButtonId?, is_large_print: Boo
     if actor.gait == :dancing and village.feast() == :lanterns { weather.lantern(marker, actor) }
   }
 
+  for who in village.homes.winter.hungry { folk.empty_bowl(marker, who, actors) }
   if followed is some(id) { tracker.magnifier(marker, id, buttons[id], actors) }
   business.draw(marker, show, actors)
 }

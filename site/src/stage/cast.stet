@@ -7,7 +7,7 @@ import ../rules/happenings { Incident }
 import ../rules/people { Villager }
 import ../rules/village { Village }
 
-pub type Mood = calm | glad | worried | shocked | sly
+pub type Mood = calm | glad | worried | shocked | sly | hungry
 pub type Gait = standing | walking | dancing | hauling | dragged
 
 // `facing` is 1 for right and -1 for left.
@@ -62,7 +62,7 @@ fn actor(show: Show, who: Villager) -> Actor? {
   at = round_the_square(from, to, part)
   match village.scene {
     :yank(_) => return yanked(show, who)
-    :party => return dancer(who, at, show.progress())
+    :party => return dancer(who, at, mood_of(village, who), show.progress())
     :supper(_) if part >= 1.0 => return none
     else => {}
   }
@@ -91,8 +91,10 @@ fn mood_of(village: Village, who: Villager) -> Mood {
         :glad
     :pip_notices if who == :pip => :sly
     :pip_rests(profit) if who == :pip and profit > 0 => :glad
+    _ if village.homes.winter.hungry.has(who) => :hungry
     :winter_ends if village.homes.winter.missed.is_empty() => :glad
     :winter_ends if village.homes.winter.missed.has(who) => :worried
+    :party => :glad
     else => :calm
   }
 }
@@ -105,18 +107,12 @@ pub table reaction(incident: Incident) -> Mood {
 }
 
 // A dance is one turn round the square, which ends where it began.
-fn dancer(who: Villager, place: Point, progress: F64) -> Actor {
+fn dancer(who: Villager, place: Point, mood: Mood, progress: F64) -> Actor {
   at = plan.on_ring(
     plan.bearing(place) + tau * ease(progress),
     reach: mix(plan.reach_of(place), 1.0, (progress * pi).sin()),
   )
-  Actor {
-    who,
-    at,
-    facing: if at.y < plan.square.y { 1.0 } else { -1.0 },
-    mood: :glad,
-    gait: :dancing,
-  }
+  Actor { who, at, facing: if at.y < plan.square.y { 1.0 } else { -1.0 }, mood, gait: :dancing }
 }
 
 // A debtor flies straight across the square, since a taut string doesn't go round anything.

@@ -24,3 +24,19 @@ test "on harvest night, only a string's two ends are out of bed" {
       == favors.all(favor => favor.debtor != who and favor.holder != who)
   }
 }
+
+test "the hungry look it at dawn and in the dance, and nobody else ever does" {
+  var show = Show(4), times_hungry = 0
+  while show.village.homes.day < 17 {
+    show.advance(10.0, whole_village)
+    for actor in actors(show) {
+      is_hungry = show.village.homes.winter.hungry.has(actor.who)
+      if not is_hungry or show.village.scene is :dawn(_, _, _) | :party {
+        expect (actor.mood == :hungry) == is_hungry
+        if is_hungry { times_hungry += 1 }
+      }
+    }
+  }
+
+  expect times_hungry == 6
+}

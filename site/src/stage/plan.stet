@@ -52,7 +52,7 @@ pub table oat_store(who: Villager) -> Point {
   :bram   => Point(506, 140)
   :odile  => Point(696, 160)
   :mungo  => Point(928, 212)
-  :wren   => Point(990, 452)
+  :wren   => Point(1156, 428)
   :gran   => Point(1076, 648)
   :alder  => Point(124, 648)
   :pip    => Point(212, 452)

@@ -6,7 +6,7 @@ import ../rules/fortune { Meddle, can_meddle }
 import ../rules/people { Villager }
 import ../rules/pip
 import ../theater
-import ../words/amounts { amount }
+import ../words/amounts { amount, sacks, suppers }
 import ../words/gossip
 import ../words/ties
 
@@ -32,6 +32,12 @@ pub view Neighbor() {
     <p class="belongings">
       "Has {amount(theater.show.village.homes.basket(@who), :egg)}. "
       {ties.strings_of(theater.show.village.homes.goods.favors, @who)}
+    </p>
+    <p class="larder">
+      "Has {sacks(theater.show.village.homes.oats.count(@who))}."
+      if theater.show.village.feast().is_cold {
+        " Has missed {suppers(theater.show.village.homes.winter.missed_by(@who))} this winter."
+      }
     </p>
     <ButtonRow label="Pocket" place={:pocket(@who)}/>
     <ButtonRow label="Coat" place={:coat(@who)}/>
