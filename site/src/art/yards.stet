@@ -21,14 +21,9 @@ pub fn yard(marker: Marker, homes: Homes, who: Villager, clock: F64) {
 
   claim before basket(_, eggs) { eggs == homes.basket(who) }
   claim before jar(_, buttons) { buttons == homes.goods.buttons.ids_at(:pocket(who)) }
-  claim sack.calls.size == homes.oats.count(who)
+  claim sack_pile(sacks: homes.oats.count(who)) called
 
-  for at in reverse 0..homes.oats.count(who) {
-    (row, column) = (at / 3, [0.0, -1.0, 1.0][at % 3])
-    spot = plan.oat_store(who).moved(column * 22.0 + F64(row % 2) * 7.0, F64(row) * -19.0)
-    marker.at(spot, () => sack(marker))
-  }
-
+  marker.at(plan.oat_store(who), () => sack_pile(marker, homes.oats.count(who)))
   house = plan.house(who)
   marker.at(house.moved(plan.inward(house) * -88.0, -4), () => {
     if who == :pip {
@@ -80,6 +75,15 @@ pub fn basket(marker: Marker, eggs: Int) {
     ink: brown,
     width: 2.5,
   )
+}
+
+fn sack_pile(marker: Marker, sacks: Int) {
+  claim sack.calls.size == max(sacks, 0)
+
+  for at in reverse 0..sacks {
+    (row, column) = (at / 3, [0.0, -1.0, 1.0][at % 3])
+    marker.at(Point(column * 22.0 + F64(row % 2) * 7.0, F64(row) * -19.0), () => sack(marker))
+  }
 }
 
 fn sack(marker: Marker) {

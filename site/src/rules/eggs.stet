@@ -66,6 +66,7 @@ pub fn Eggs.lose(edit self, holder: Villager, count: Int, fate: Fate) {
   require 0 <= count <= @count(holder)
   claim @laid == old @laid
   claim @has_lost_only(fate, old self)
+  claim @lost_to(fate) == old @lost_to(fate) + count
   claim every who: Villager {
     @count(who) == old @count(who) - (if who == holder { count } else { 0 })
   }

@@ -109,11 +109,31 @@ pub fn Homes.has_no_food(self, who: Villager) -> Bool {
 
 // Each grown-up who has an egg eats one. In the cold, the rest have porridge or go hungry.
 pub fn Homes.eat_supper(edit self) -> Supper {
+  spec was = old self
+  spec is_cold_day = feast_on(was.day).is_cold
+
+  // A cold supper is never served while somebody has nothing and a neighbor has two eggs.
+  proved require if feast_on(@day).is_cold and any who: Villager { @basket(who) >= 2 } {
+    every who: Villager { who == :pip or @basket(who) > 0 or @oats.count(who) > 0 }
+  }
+
   claim @goods.eggs.has_lost_only(:eaten, old @goods.eggs)
+  claim every who: Villager {
+    result.hungry.has(who)
+      == (is_cold_day and who != :pip and was.basket(who) == 0 and was.oats.count(who) == 0)
+  }
+
+  claim every who: Villager { @has_supped(who, was, who != :pip) }
+  claim result.eggs == @goods.eggs.eaten - was.goods.eggs.eaten
+  claim result.porridge == @oats.eaten - was.oats.eaten
+  claim @winter.hungry == result.hungry and @winter.missed == was.winter.missed + result.hungry
 
   is_cold = feast_on(@day).is_cold
   var supper = Supper { hungry: grown_ups.filter(who => is_cold and @has_no_food(who)) }
-  for who in grown_ups {
+  for at, who in grown_ups {
+    invariant every other: Villager { @has_supped(other, was, Int(other) < at) }
+    invariant supper.eggs == @goods.eggs.eaten - was.goods.eggs.eaten
+
     if @basket(who) > 0 {
       @goods.eggs.lose(who, 1, :eaten)
       supper.eggs += 1
@@ -126,6 +146,14 @@ pub fn Homes.eat_supper(edit self) -> Supper {
   @winter.hungry = supper.hungry
   @winter.missed.extend(supper.hungry)
   supper
+}
+
+// Whether a diner has had one egg, or else in the cold one sack, and anyone else has had nothing.
+spec fn Homes.has_supped(self, who: Villager, was: Homes, is_diner: Bool) -> Bool {
+  eggs = if is_diner { min(was.basket(who), 1) } else { 0 }
+  needs_oats = is_diner and eggs == 0 and feast_on(was.day).is_cold
+  sacks = if needs_oats { min(was.oats.count(who), 1) } else { 0 }
+  @basket(who) == was.basket(who) - eggs and @oats.count(who) == was.oats.count(who) - sacks
 }
 
 // At the Thaw's dawn, nobody is hungry any more. Returns how many sacks were left to sow.

@@ -10,7 +10,7 @@ import ./happenings { Happening, Incident }
 import ./haggle { find_deal }
 import ./homes { Homes, Supper }
 import ./money { Pair, customary }
-import ./people { Villager }
+import ./people { Villager, grown_ups }
 import ./pip
 import ./winter { Winter }
 
@@ -153,6 +153,17 @@ pub fn Village.step(edit self) {
   // Haggling always ends in that very deal, and there's no swap without it.
   claim (@scene is :swap(_)) == (old @scene is :haggle(_))
   claim if @scene is :swap(_) { @deal_on_stage() == old @deal_on_stage() }
+
+  // Nobody goes to bed hungry with a sack by their house, or with an egg left over next door.
+  claim if @scene is :supper(supper) {
+    every who in supper.hungry {
+      @homes.oats.count(who) == 0 and every other in grown_ups { @homes.basket(other) == 0 }
+    }
+  }
+
+  // Sacks come only from a yank, one for each favor.
+  claim @homes.oats.brought_in
+    == old @homes.oats.brought_in + (if @scene is :yank(favors) { favors.size } else { 0 })
 
   if @scene is :haggle(deal) {
     @scene = @shake_hands(deal)
