@@ -124,7 +124,7 @@ fn yank(favors: [Favor]) -> Text {
 // The visitor's offer at the chalked rate, and the host's answer.
 pub fn banter(deal: Deal, chalked: Price?) -> (Text, Text) {
   if deal.reason is :need(Happening { incident: :bare_cupboard, .. }) and not deal.is_buying {
-    return ("A favor for just one egg?", "Short of buttons? Done.")
+    return ("A favor for just one egg?", "Hard up? Go on, then.")
   }
 
   going = chalked else deal.price

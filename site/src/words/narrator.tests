@@ -24,6 +24,16 @@ test "haggling starts at the chalked rate, and ends at the price that's paid" {
   expect banter(purchase(cake, :egg_in_buttons, 3, 6), chalked).1 == "Fair enough."
 }
 
+test "haggling for a supper egg says why it's dear, and never asks for more than the one" {
+  bare = Happening { day: 6, who: :wren, incident: :bare_cupboard }
+  for_buttons = Deal { ..purchase(bare, :egg_in_buttons, 1, 3), scarce_eggs: 6 }
+  for_a_favor = Deal { ..purchase(bare, :favor_in_eggs, 1, 1), is_buying: false }
+  expect banter(for_buttons, Price { wares: 1, coins: 2 })
+    == ("2 buttons for 1 egg?", "So few left! Make it 3.")
+  expect banter(for_a_favor, Price { wares: 1, coins: 3 })
+    == ("A favor for just one egg?", "Hard up? Go on, then.")
+}
+
 test "an opening offer is rounded in the visitor's own favor" {
   chalked = Price { wares: 2, coins: 5 }
   sale = Deal { ..purchase(cake, :egg_in_buttons, 3, 6), is_buying: false }
