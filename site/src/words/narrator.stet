@@ -118,7 +118,7 @@ pub fn verdict(village: Village) -> Text {
 fn yank(favors: [Favor]) -> Text {
   var names = List<Text>()
   for favor in favors { names.push_unique(favor.debtor.title) }
-  "{favors[0].holder.title} calls in {amount(favors.size, :favor)}, and yanks {names.join(" and ")} out of bed to bring in {sacks(favors.size)}!"
+  "{favors[0].holder.title} calls in {amount(favors.size, :favor)}, and yanks {listed(names)} out of bed to bring in {sacks(favors.size)}!"
 }
 
 // The visitor's offer at the chalked rate, and the host's answer.

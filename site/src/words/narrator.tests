@@ -223,6 +223,16 @@ test "a yank's caption has the holder pulling, and the debtors out of bed" {
     == "Wren calls in 3 favors, and yanks Bram and Gran out of bed to bring in 3 sacks of oats!"
 }
 
+test "on the second Harvest night, Mungo's five debtors are listed with commas" {
+  var village = Village(4)
+  while village.homes.day < 12 or not caption(village).starts_with("Mungo calls in") {
+    village.step()
+  }
+
+  expect village.homes.day == 12
+  expect caption(village).contains("yanks Alder, Odile, Gran, Wren and Bram out of bed")
+}
+
 test "Pip is said to be done only if she is, and always when supper finds the triangle open" {
   play(each(0..3), days: 8, meddling: each(0.0, 0.1), (_, village) => {
     is_said = verdict(village).ends_with("Pip is done for the day.")
