@@ -50,7 +50,7 @@ test "a short pocket pays with a favor, nobody sells a last egg, and Pip stays i
     "Wren gives Mungo a favor for 1 egg. The rate falls from 3 to 1 egg to the favor.",
     bare("Alder"),
     "Alder finds nobody with an egg to spare. No swap, so no rate moves.",
-    "The village eats 6 eggs and 0 bowls of porridge for supper. Alder goes to bed hungry.",
+    "The village eats 6 eggs for supper. Alder goes to bed hungry.",
   ]
   expect strip.panels(village.board, 4).map(panel => panel.caption)[..2]
     == [bare("Bram"), "So Bram is in a hurry to get an egg, and the whole village has only 6 eggs."]

@@ -46,14 +46,20 @@ fn dawn(village: Village, laid: Int, sewn: Int, sacks_sown: Int) -> Text {
 }
 
 fn cold_supper(supper: Supper) -> Text {
-  bowls = supper.porridge.with_noun("bowl", "bowls")
+  var dishes = List<Text>()
+  if supper.eggs > 0 { dishes.push(amount(supper.eggs, :egg)) }
+  if supper.porridge > 0 {
+    dishes.push("{supper.porridge.with_noun("bowl", "bowls")} of porridge")
+  }
+
+  meal = if dishes.is_empty() { "There's nothing" } else { "The village eats {listed(dishes)}" }
   hungry = match supper.hungry {
     [] => "Nobody goes"
     [only] => "{only.title} goes"
     else => "{listed(supper.hungry.map(who => "{who.title}"))} go"
   }
 
-  "The village eats {amount(supper.eggs, :egg)} and {bowls} of porridge for supper. {hungry} to bed hungry."
+  "{meal} for supper. {hungry} to bed hungry."
 }
 
 // How a winter went, for its closing scene and for the books.

@@ -252,8 +252,16 @@ test cold_supper {
   Supper { eggs: 6, porridge: 1 }                                =>
     "The village eats 6 eggs and 1 bowl of porridge for supper. Nobody goes to bed hungry."
   Supper { eggs: 6, hungry: [:alder] }                           =>
-    "The village eats 6 eggs and 0 bowls of porridge for supper. Alder goes to bed hungry."
+    "The village eats 6 eggs for supper. Alder goes to bed hungry."
   Supper { eggs: 1, porridge: 3, hungry: [:bram, :wren, :gran] } => "The village eats 1 egg and 3 bowls of porridge for supper. Bram, Wren and Gran go to bed hungry."
+  Supper { porridge: 7 }                                         => "The village eats 7 bowls of porridge for supper. Nobody goes to bed hungry."
+  Supper { hungry: grown_ups }                                   => "There's nothing for supper. Hattie, Bram, Odile, Mungo, Wren, Gran and Alder go to bed hungry."
+}
+
+test "the first cold supper has both eggs and porridge" {
+  var village = Village(4)
+  while village.feast() != :first_frost or village.scene is not :supper(_) { village.step() }
+  expect caption(village).contains("6 eggs and 1 bowl of porridge")
 }
 
 test "at the first Wedding, four baskets are empty, and nobody is hungry" {
