@@ -18,6 +18,12 @@ pub type Show {
   // Seconds since this scene began, and since the show did.
   pub readonly elapsed: F64 = 0.0,
   pub readonly clock: F64 = 0.0,
+
+  // While it's stepping, a scene that has run its length stays up until another is asked for.
+  pub readonly is_stepping: Bool = false,
+
+  // Scenes that have been asked for, and haven't begun yet.
+  pub readonly scenes_owed: Size = 0,
 }
 
 pub fn Show.new(seed: Int) -> Show {
@@ -40,15 +46,32 @@ pub fn Show.advance(edit self, seconds: F64, in_view: Sight) {
 
   if @deal_outside(in_view) is not none { return }
   @clock += seconds
-  @elapsed += seconds
-  if @elapsed < @length() { return }
+  @elapsed = min(@elapsed + seconds, @length())
+  if @scenes_owed > 0 { @scenes_owed -= 1 } else if @is_stepping or @elapsed < @length() { return }
+
   @elapsed = 0.0
   @starts = Villager.all.map(who => cast.mark(@village, who))
   @village.step()
 }
 
+// The scene is left for `advance` to begin, so that it gets a frame however soon the next is
+// wanted.
+pub fn Show.ask_for_scene(edit self) {
+  @is_stepping = true
+  @scenes_owed += 1
+}
+
+pub fn Show.run_on(edit self) { @is_stepping = false }
+
+// Whether it's standing at the end of the last scene that was asked for.
+pub fn Show.is_at_rest(self) -> Bool {
+  @is_stepping and @scenes_owed == 0 and @elapsed >= @length()
+}
+
 // The deal on stage, if it has to wait because it can't be seen.
 pub fn Show.deal_outside(self, in_view: Sight) -> Deal? {
+  // A swap was in view when it was made, so it needn't hold up a scene that has been asked for.
+  if @scenes_owed > 0 and @village.scene is :swap(_) { return none }
   deal = try @village.deal_on_stage()
   places = [plan.doorstep(deal.host), cast.face_to_face_with(deal.host)]
   if places.all(feet => in_view.takes_in(cast.hands(feet))) { none } else { deal }
