@@ -116,6 +116,9 @@ h1 {
 .pacing { display: flex; gap: 4px }
 .pacing button { width: 42px; height: 42px; padding: 0 }
 
+/* Two quick taps are two presses, and don't zoom the page. */
+.pacing .next { width: 58px; touch-action: manipulation }
+
 /* The zoom buttons go up in the sky, where they hide nobody's hens. */
 .picture :has(> [aria-label="Zoom in"]) { inset: 6px 6px auto auto; flex-direction: row-reverse }
 .picture button:is(:disabled, [aria-disabled="true"]):not([aria-label="Zoom in"]) { display: none }

@@ -60,6 +60,7 @@ fn play_for(seconds: F64, in_view: Sight) {
   factor = if @hurrying_to is none { @pace.factor } else { hurrying_factor }
   @show.advance(seconds * factor, in_view)
   if @hurrying_to == @show.village.homes.day { @hurrying_to = none }
+  if @show.is_at_rest() { @is_paused = true }
 }
 
 pub fn start_again() {
@@ -72,12 +73,20 @@ pub fn start_again() {
 pub fn toggle_pause() {
   @is_paused = not @is_paused
   @hurrying_to = none
+  @show.run_on()
+}
+
+pub fn next_scene() {
+  @is_paused = false
+  @hurrying_to = none
+  @show.ask_for_scene()
 }
 
 pub fn set_pace(chosen: Pace) {
   @pace = chosen
   @is_paused = false
   @hurrying_to = none
+  @show.run_on()
 }
 
 // The days in between are played very fast, and not skipped, since every swap has to be on screen.
@@ -89,4 +98,5 @@ pub fn hurry_to(feast: Feast) {
 
   @hurrying_to = next_day_of(feast, @show.village.homes.day)
   @is_paused = false
+  @show.run_on()
 }

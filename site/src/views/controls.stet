@@ -34,6 +34,7 @@ pub view Pacing() {
     >
       <Icon name={if theater.is_paused { icons.play } else { icons.pause }}/>
     </button>
+    <button class="next" on.click={theater.next_scene()}>"Next"</button>
     for pace in Pace.all {
       <button aria-pressed={pace == theater.pace} on.click={theater.set_pace(pace)}>
         {pace.label}

@@ -1,0 +1,138 @@
+import test_tabs { BrowserTab, becomes_true, css, wait }
+import ../rules/village { Village }
+import ../visits { caption, rates, visit, watch_until }
+import ../words/narrator
+
+with test_tabs
+
+fn today(tab: BrowserTab) -> Text { tab.texts(css("[aria-current]")).join("") }
+
+// Presses Next, and lets the scene finish.
+fn step(tab: BrowserTab) {
+  tab.click("Next")
+  expect becomes_true(7s, () => tab.is_visible("Play"))
+}
+
+test "Next plays a haggle and waits, and then plays its swap" {
+  set_time_limit(120s)
+  tab = visit()
+  tab.click("Pause")
+  step(tab)
+  expect caption(tab) == "Bram goes to haggle with Hattie."
+  wait(10s)
+  expect caption(tab) == "Bram goes to haggle with Hattie." and tab.is_visible("Play")
+  expect rates(tab) == ["? buttons to the egg", "? eggs to the favor", "? buttons to the favor"]
+  step(tab)
+  expect caption(tab).starts_with("Bram gives Hattie a favor for 3 eggs.")
+  expect rates(tab) == ["? buttons to the egg", "3 eggs to the favor", "? buttons to the favor"]
+}
+
+test "the new scene plays at the chosen pace" {
+  set_time_limit(120s)
+  (pace, length) = each(("1x", 2200ms), ("2x", 1100ms))
+  tab = visit()
+  tab.click(pace)
+  wait(500ms)
+  tab.click("Next")
+  wait(length - 250ms)
+  expect tab.is_visible("Pause")
+  wait(1s)
+  expect tab.is_visible("Play") and caption(tab) == "Bram goes to haggle with Hattie."
+}
+
+test "Next stops a village that's playing, and Play carries on from there" {
+  set_time_limit(120s)
+  tab = visit()
+  watch_until(tab, "It thaws!")
+  tab.click("1x")
+  wait(1s)
+  tab.click("Next")
+  wait(500ms)
+  expect caption(tab) == "Bram goes to haggle with Alder."
+  wait(10s)
+  expect caption(tab) == "Bram goes to haggle with Alder."
+  expect rates(tab)[2] == "6 buttons to the favor"
+  tab.click("Play")
+  wait(500ms)
+  expect caption(tab).starts_with("Bram gives Alder 8 buttons for a favor.")
+  expect becomes_true(10s, () => caption(tab).starts_with("Pip is off!"))
+}
+
+test "a pace or a day carries on after Next, whether or not its scene has finished" {
+  set_time_limit(120s)
+  tab = visit()
+  tab.click("Next")
+  wait(each(1s, 4s))
+  tab.click(each("5x", "Harvest"))
+  expect becomes_true(10s, () => caption(tab).starts_with("It thaws!"))
+}
+
+test "Next ends a hurry, and Play then goes on at 1x" {
+  set_time_limit(120s)
+  var village = Village(4)
+  while village.homes.day == 0 { village.step() }
+  tab = visit()
+  tab.click("Harvest")
+  expect becomes_true(20s, () => today(tab) == "Hatching Day")
+  expect caption(tab) == narrator.caption(village) and tab.texts(css(".awaited")) == ["Harvest"]
+  step(tab)
+  village.step()
+  expect caption(tab) == narrator.caption(village) and tab.count(css(".awaited")) == 0
+  tab.click("Play")
+  wait(3s)
+  village.step()
+  expect caption(tab) == narrator.caption(village)
+  expect becomes_true(2s, () => caption(tab) != narrator.caption(village))
+}
+
+test "five presses between two frames go five scenes on, by mouse, finger and keyboard" {
+  set_time_limit(120s)
+  tab = visit()
+  tab.double_click("Next")
+  tab.tap("Next")
+  for key in ["enter", "space"] { tab.press_in("Next", key) }
+  expect becomes_true(7s, () => tab.is_visible("Play"))
+  expect caption(tab) == "Alder goes to haggle with Gran." and tab.is_focused("Next")
+}
+
+test "between presses you can meddle, and open a strip or the books" {
+  set_time_limit(120s)
+  tab = visit()
+  watch_until(tab, "Alder goes to haggle")
+  step(tab)
+  tab.click("Lend a hen")
+  for opener in ["The books", "Why so many buttons to the egg?"] {
+    tab.click(opener)
+    tab.click("Close")
+  }
+
+  wait(5s)
+  expect caption(tab).starts_with("Alder gives Gran")
+  step(tab)
+  expect caption(tab).starts_with("You lend Hattie a hen")
+}
+
+test "presses wait for a deal that's out of sight, even through a pause" {
+  set_time_limit(120s)
+  tab = visit()
+  for _ in 0..2 { tab.click("Zoom in") }
+  for _ in 0..3 { tab.click("Next") }
+  tab.click("Pause")
+  tab.click("Next")
+  wait(5s)
+  expect rates(tab)[1] == "? eggs to the favor"
+  tab.click("Show me")
+  expect becomes_true(7s, () => tab.is_visible("Play"))
+  expect caption(tab).starts_with("Wren gives Mungo")
+}
+
+test "a new village forgets the presses that were waiting, and plays on" {
+  set_time_limit(120s)
+  tab = visit()
+  for _ in 0..5 { tab.click("Next") }
+  tab.click("New village")
+  tab.click("Start again")
+  wait(1s)
+  expect caption(tab).starts_with("The square is blank.")
+  expect becomes_true(7s, () => caption(tab).starts_with("Bram gives Hattie"))
+}
