@@ -191,7 +191,7 @@ dialog.books { width: min(780px, 100vw - 20px) }
 @media (width < 900px) {
   main { display: flex; flex-direction: column; padding: 8px }
   .stage { display: contents }
-  .calendar { flex-wrap: nowrap; max-width: 100%; padding-block: 3px; overflow-x: auto; white-space: nowrap }
+  .calendar { flex-wrap: nowrap; max-width: 100%; padding: 3px 3px 3px 0; overflow-x: auto; white-space: nowrap }
   .day { flex: none }
   .narration { flex-direction: column; gap: 8px }
   .caption { align-self: stretch; flex: none; min-height: 80px; font-size: 17px }

@@ -1,4 +1,5 @@
 // The year's eight days, and the buttons that run the show.
+import browser
 import icons { Icon }
 import widgets/dialog
 import ../rules/calendar { Feast, feast_on, year_of }
@@ -7,6 +8,13 @@ import ../theater { Pace }
 
 pub view Calendar() {
   live today = theater.show.village.homes.day
+
+  task keep_today_in_view {
+    restart on @today
+
+    await next_draw()
+    scroll_to_today()
+  }
 
   <nav class="calendar" aria-label="The year">
     <strong>"Year {year_of(@today)}"</strong>
@@ -23,6 +31,14 @@ pub view Calendar() {
       </button>
     }
   </nav>
+}
+
+// This centers today in its row. Asking the browser to show it would scroll the page as well.
+fn scroll_to_today() {
+  row = document.element("nav.calendar")
+  day = document.element("button.day[aria-current]")
+  (outer, inner) = (row.get_bounding_client_rect(), day.get_bounding_client_rect())
+  row.scroll_left += inner.left - outer.left - (outer.width - inner.width) / 2.0
 }
 
 pub view Pacing() {

@@ -136,3 +136,36 @@ test "a new village forgets the presses that were waiting, and plays on" {
   expect caption(tab).starts_with("The square is blank.")
   expect becomes_true(7s, () => caption(tab).starts_with("Bram gives Hattie"))
 }
+
+fn is_today_in_its_row(tab: BrowserTab) -> Bool {
+  (row, day) = (tab.bounding_box(css(".calendar")), tab.bounding_box(css("[aria-current]")))
+  row.x <= day.x and day.x + day.width <= row.x + row.width
+}
+
+test "on a phone, each dawn brings all of today into its row, and doesn't scroll the page" {
+  set_time_limit(5m)
+  tab = visit()
+  tab.resize(390, 750)
+  tab.click("Lantern Night")
+  scroll = each(0.0, 200.0)
+  top = tab.bounding_box(css("h1")).y - scroll
+  tab.scroll_by(css("h1"), 0, scroll)
+  for feast in Feast.all[1..] {
+    expect becomes_true(1m, () => today(tab) == feast.title)
+    expect is_today_in_its_row(tab)
+    expect tab.bounding_box(css("h1")).y.round() == top.round()
+  }
+
+  tab.click("5x")
+  expect becomes_true(1m, () => today(tab) == "The Thaw")
+  expect is_today_in_its_row(tab)
+}
+
+test "on a phone, Next is beside Pause, and in the window" {
+  width = each(320, 390)
+  tab = visit()
+  tab.resize(width, 750)
+  (pause, next) = (tab.bounding_box("Pause"), tab.bounding_box("Next"))
+  expect next.y == pause.y and 0.0 < next.x - (pause.x + pause.width) < 8.0
+  expect next.y + next.height < 750.0 and not tab.overflows_horizontally(css("html, .next"))
+}
