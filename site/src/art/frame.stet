@@ -46,6 +46,7 @@ pub fn draw(steady: Marker, show: Show, followed: ButtonId?, is_large_print: Boo
   yards.slack_strings(marker, village.homes.goods.favors.strings, actors)
   for who in Villager.all { yards.yard(marker, village.homes, who, show.clock) }
   weather.falling_things(marker, show)
+  for who in Villager.all { yards.labels(marker, village.homes, who) }
   weather.night(marker, show)
 
   // Whatever is drawn after the night stays bright.

@@ -40,10 +40,13 @@ pub fn house(marker: Marker, who: Villager, has_snow: Bool) {
     marker.line(corners[1..corners.size - 1], ink: white, width: 13)
   }
 
-  marker.write(who.title, 0, -79, 23, has_halo: true)
   marker.polygon([(8, 0), (8, -38), (22, -48), (36, -38), (36, 0)], brown, width: 4)
   marker.dot(29, -20, 2.5, ink: yellow)
   window_pane(marker, sky)
+}
+
+pub fn name_on_roof(marker: Marker, who: Villager) {
+  marker.write(who.title, 0, -79, 23, has_halo: true)
 }
 
 pub fn window_pane(marker: Marker, glass: Str) {

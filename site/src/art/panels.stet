@@ -3,7 +3,7 @@ import browser
 import ./bubbles { speech }
 import ./coinage { emblem }
 import ./folk { Outfit, person }
-import ./houses { house }
+import ./houses { house, name_on_roof }
 import ./inks { paper, red }
 import ./marker { Marker }
 import ./props
@@ -79,11 +79,10 @@ fn draw(marker: Marker, drawing: Drawing, day: Day) {
       speech(marker, gossip.lines(happening.incident).0, Point(90, 96), side)
     }
     :wish(happening) => {
-      marker.at(
-        Point(62, 240),
-        size: 0.85,
-        () => house(marker, happening.who, feast_on(day).season == :winter),
-      )
+      marker.at(Point(62, 240), size: 0.85, () => {
+        house(marker, happening.who, feast_on(day).season == :winter)
+        name_on_roof(marker, happening.who)
+      })
       close_up(marker, Actor { who: happening.who, at: Point(185, ground), gait: :walking }, outfit)
       speech(marker, gossip.lines(happening.incident).1, Point(190, 106), side, widest: 230)
     }

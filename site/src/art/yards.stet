@@ -2,7 +2,7 @@
 import math { pi }
 import ./animals
 import ./coinage
-import ./houses { color_of }
+import ./houses { color_of, name_on_roof }
 import ./inks { brown, tan, yellow }
 import ./marker { Corner, Marker, scatter }
 import ../point { Point }
@@ -15,10 +15,6 @@ import ../stage/plan
 import ../words/button_box { look_of }
 
 pub fn yard(marker: Marker, homes: Homes, who: Villager, clock: F64) {
-  claim before tally(_, buttons, eggs) {
-    buttons == homes.pocket(who) and eggs == homes.basket(who)
-  }
-
   claim before basket(_, eggs) { eggs == homes.basket(who) }
   claim before jar(_, buttons) { buttons == homes.goods.buttons.ids_at(:pocket(who)) }
   claim sack_pile(sacks: homes.oats.count(who)) called
@@ -33,7 +29,6 @@ pub fn yard(marker: Marker, homes: Homes, who: Villager, clock: F64) {
     }
   })
 
-  marker.at(house.moved(0, 21), () => tally(marker, homes.pocket(who), homes.basket(who)))
   for perch, hen in homes.hens.filter(hen => hen.keeper == who) {
     wander = clock * 0.4 + F64(perch * 2 + Int(who))
     spot = plan.hen_run(who).moved(
@@ -49,6 +44,17 @@ pub fn yard(marker: Marker, homes: Homes, who: Villager, clock: F64) {
       () => animals.hen(marker, hen.plumage),
     )
   }
+}
+
+// The name on somebody's roof, and the counts under their house.
+pub fn labels(marker: Marker, homes: Homes, who: Villager) {
+  claim before tally(_, buttons, eggs) {
+    buttons == homes.pocket(who) and eggs == homes.basket(who)
+  }
+
+  house = plan.house(who)
+  marker.at(house, () => name_on_roof(marker, who))
+  marker.at(house.moved(0, 21), () => tally(marker, homes.pocket(who), homes.basket(who)))
 }
 
 fn tally(marker: Marker, buttons: Int, eggs: Int) {

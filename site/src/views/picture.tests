@@ -253,6 +253,37 @@ test "a lent hen changes the egg count under a house, and not the button count" 
   expect after[0] == before[0] and after[1] != before[1]
 }
 
+fn is_black(tab: BrowserTab, spot: Point) -> Bool {
+  ink = ink_at(tab, spot.x, spot.y)
+  ink.r + ink.g + ink.b < 300
+}
+
+// Points in a slice through somebody's name, and through the counts under their house.
+fn label_spots(who: Villager) -> List<Point> {
+  [(-20.0, -79.0), (2.0, -79.0), (-27.0, 21.0), (29.0, 21.0)].flat_map(
+    ((left, down)) => List.filled_by(8, step => plan.house(who).moved(left + F64(step) * 2.5, down))
+  )
+}
+
+test "in the second Lantern Night's blizzard, no flake rubs out any of a name or a count" {
+  set_time_limit(10m)
+  tab = visit()
+  for feast in ["Lantern Night", "Deep Snow", "Lantern Night"] {
+    tab.click(feast)
+    expect becomes_true(3m, () => tab.texts(css("[aria-current]")) == [feast])
+  }
+
+  // In the day's first news, everyone stands still.
+  tab.click("Next")
+  wait(500ms)
+  inked = Villager.all.flat_map(label_spots).filter(spot => is_black(tab, spot))
+  expect inked.size > 50
+  for _ in 0..12 {
+    wait(250ms)
+    expect inked.filter(spot => not is_black(tab, spot)) == []
+  }
+}
+
 test "a rate can still be clicked when the village is zoomed in" {
   tab = visit()
   tab.click("Zoom in")
