@@ -12,8 +12,7 @@ pub view Calendar() {
   task keep_today_in_view {
     restart on @today
 
-    await next_draw()
-    scroll_to_today()
+    await scroll_to_today()
   }
 
   <nav class="calendar" aria-label="The year">
@@ -35,6 +34,7 @@ pub view Calendar() {
 
 // This centers today in its row. Asking the browser to show it would scroll the page as well.
 fn scroll_to_today() {
+  await next_draw()
   row = document.element("nav.calendar")
   day = document.element("button.day[aria-current]")
   (outer, inner) = (row.get_bounding_client_rect(), day.get_bounding_client_rect())
@@ -76,5 +76,9 @@ fn offer_new_village() {
     decline: "Stay here",
   )
   theater.close_overlay()
-  if is_sure { theater.start_again() }
+  if not is_sure { return }
+  theater.start_again()
+
+  // This is a dawn too, even if the old village was still on its first day.
+  await scroll_to_today()
 }

@@ -161,6 +161,17 @@ test "on a phone, each dawn brings all of today into its row, and doesn't scroll
   expect is_today_in_its_row(tab)
 }
 
+test "a new village's first dawn brings the Thaw back into its row" {
+  set_time_limit(120s)
+  tab = visit()
+  tab.resize(390, 750)
+  tab.focus("Lantern Night")
+  expect not is_today_in_its_row(tab)
+  tab.click("New village")
+  tab.click("Start again")
+  expect is_today_in_its_row(tab)
+}
+
 test "on a phone, Next is beside Pause, and in the window" {
   width = each(320, 390)
   tab = visit()
