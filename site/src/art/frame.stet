@@ -35,6 +35,10 @@ pub fn draw(steady: Marker, show: Show, followed: ButtonId?, is_large_print: Boo
   claim every hungry in show.village.homes.winter.hungry { folk.empty_bowl(who: hungry) called }
   claim before folk.empty_bowl(_, holder, _) { show.village.homes.winter.hungry.has(holder) }
 
+  // Every name and count is written, and only after whatever is falling has been drawn.
+  claim every owner in Villager.all { yards.labels(who: owner) called }
+  claim before weather.falling_things(_, _) { yards.labels never called }
+
   marker = Marker { ..steady, tremor: (show.clock * 4.0).floor().floor_mod(3.0) }
   village = show.village
   actors = cast.actors(show)

@@ -83,6 +83,7 @@ fn draw(marker: Marker, drawing: Drawing, day: Day) {
         house(marker, happening.who, feast_on(day).season == :winter)
         name_on_roof(marker, happening.who)
       })
+
       close_up(marker, Actor { who: happening.who, at: Point(185, ground), gait: :walking }, outfit)
       speech(marker, gossip.lines(happening.incident).1, Point(190, 106), side, widest: 230)
     }

@@ -48,6 +48,7 @@ pub fn yard(marker: Marker, homes: Homes, who: Villager, clock: F64) {
 
 // The name on somebody's roof, and the counts under their house.
 pub fn labels(marker: Marker, homes: Homes, who: Villager) {
+  claim name_on_roof(who: who) called and tally called
   claim before tally(_, buttons, eggs) {
     buttons == homes.pocket(who) and eggs == homes.basket(who)
   }

@@ -44,6 +44,18 @@ pub fn Show.advance(edit self, seconds: F64, in_view: Sight) {
       and in_view.takes_in(cast.hands(cast.mark(@village, swap.deal.host)))
   }
 
+  // Stepped or watched, it's the same story, with no scene missed or told twice.
+  claim identical(@village, old @village) or identical(@village, one_scene_on(old @village))
+
+  // Each scene that was asked for is begun once, and only a haggle that can't be seen holds it up.
+  claim if old @scenes_owed > 0 or old @is_stepping {
+    Village.step.calls.size == old @scenes_owed - @scenes_owed
+  }
+
+  spec is_held_up = old @village.scene is :haggle(_) and old @deal_outside(in_view) is not none
+  claim @scenes_owed == if is_held_up { old @scenes_owed } else { max(old @scenes_owed - 1, 0) }
+  claim @is_stepping == old @is_stepping
+
   if @deal_outside(in_view) is not none { return }
   @clock += seconds
   @elapsed = min(@elapsed + seconds, @length())
@@ -54,14 +66,27 @@ pub fn Show.advance(edit self, seconds: F64, in_view: Sight) {
   @village.step()
 }
 
+spec fn one_scene_on(village: Village) -> Village {
+  var next = copy village
+  next.step()
+  next
+}
+
 // The scene is left for `advance` to begin, so that it gets a frame however soon the next is
 // wanted.
 pub fn Show.ask_for_scene(edit self) {
+  claim @is_stepping and @scenes_owed == old @scenes_owed + 1
+  claim identical(@village, old @village)
+
   @is_stepping = true
   @scenes_owed += 1
 }
 
-pub fn Show.run_on(edit self) { @is_stepping = false }
+pub fn Show.run_on(edit self) {
+  claim identical(self, Show { ..old self, is_stepping: false })
+
+  @is_stepping = false
+}
 
 // Whether it's standing at the end of the last scene that was asked for.
 pub fn Show.is_at_rest(self) -> Bool {
