@@ -1,42 +1,7 @@
 #!/usr/bin/env node
 // The browser's graphics restart, as they do when a driver resets, and wipe every canvas.
 import assert from "node:assert/strict"
-import { test } from "node:test"
-import { until, withChromium } from "./support/chromium.mjs"
-
-const onTheGpu = [
-  "--use-angle=swiftshader",
-  "--enable-unsafe-swiftshader",
-  "--ignore-gpu-blocklist",
-  "--enable-gpu-rasterization",
-]
-
-// Chromium gives up on a GPU that keeps crashing, so each test has a browser of its own.
-function gpuTest(title, steps) {
-  test(title, () => withChromium(onTheGpu, async tab => {
-    await tab.visit(1000, 640, { isPhone: false })
-    await steps(tab)
-  }))
-}
-
-async function restartGraphics(tab) {
-  await tab.run(() => {
-    window.isBack = false
-    document.querySelector("#village").addEventListener("contextrestored", () => window.isBack = true)
-  })
-  await tab.tellBrowser("Browser.crashGpuProcess")
-  await until("the graphics return", () => tab.run(() => window.isBack
-    && [...document.querySelectorAll("canvas")].every(canvas => !canvas.getContext("2d").isContextLost())))
-  await tab.frames()
-}
-
-// A digest of the pixels of each canvas that matches.
-function drawings(tab, selector) {
-  return tab.run(selector => Promise.all([...document.querySelectorAll(selector)].map(async canvas => {
-    const digest = await crypto.subtle.digest("SHA-256", new TextEncoder().encode(canvas.toDataURL()))
-    return new Uint32Array(digest)[0]
-  })), selector)
-}
+import { drawings, gpuTest, restartGraphics } from "./support/gpu.mjs"
 
 // Whether Wren's teal coat is at her doorstep.
 function isWrenDrawn(tab) {
@@ -69,4 +34,16 @@ gpuTest("an open strip's panels come back", async tab => {
   assert.equal(before.length, 4)
   await restartGraphics(tab)
   assert.deepEqual(await drawings(tab, ".strip canvas"), before)
+})
+
+gpuTest("every canvas on the page is just as it was, after one restart and after another", async tab => {
+  await tab.next(9)
+  await tab.press("Pick one for me")
+  await tab.press("Why so many eggs to the favor?")
+  await tab.frames()
+  const before = await drawings(tab, "canvas")
+  for (const _ of [1, 2]) {
+    await restartGraphics(tab)
+    assert.deepEqual(await drawings(tab, "canvas"), before)
+  }
 })

@@ -107,16 +107,17 @@ class Tab {
     return this.run(selector => document.querySelector(selector)?.textContent ?? null, selector)
   }
 
-  // Presses a button by its label, wherever it is, and scrolls nothing.
-  press(label) {
-    return this.run(label => {
-      [...document.querySelectorAll("button")].find(button => (button.ariaLabel ?? button.textContent) === label).click()
-    }, label)
+  // Presses buttons by their labels, wherever they are, and scrolls nothing.
+  press(...labels) {
+    return this.run(labels => {
+      const buttons = [...document.querySelectorAll("button")]
+      for (const label of labels) buttons.find(button => (button.ariaLabel ?? button.textContent) === label).click()
+    }, labels)
   }
 
-  // Presses Next, and lets the last scene finish.
+  // Presses Next, and lets the last scene finish, at 5x.
   async next(times) {
-    for (let n = 0; n < times; n++) await this.press("Next")
+    await this.press("5x", ...Array(times).fill("Next"))
     await until("the scene ends", () => this.run(() => document.querySelector("[aria-label=Play]") !== null))
     await this.frames()
   }
