@@ -27,8 +27,9 @@ for (const control of ["Next", "Harvest"]) {
       canvas.addEventListener("contextlost", async () => {
         [...document.querySelectorAll("button")].find(button => button.textContent === control).click()
         while (canvas.getContext("2d").isContextLost()) {
-          window.toldUnseen.add(document.querySelector(".caption").textContent)
+          // The last of these is the first frame with the graphics back, which has the old scene.
           await new Promise(requestAnimationFrame)
+          window.toldUnseen.add(document.querySelector(".caption").textContent)
         }
       })
     }, control)

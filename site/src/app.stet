@@ -2,6 +2,8 @@
 import widgets/dialog
 import widgets/toasts
 import widgets/tooltips
+import ./art/easel
+import ./art/marker { Marker }
 import ./rules/favors { Favors }
 import ./rules/oats { Oats }
 import ./rules/village { Village }
@@ -18,6 +20,9 @@ import ./words/narrator
 // No handler can move the story on. Only the picture's own frames do.
 claim never uses Village.step except [theater.tick]
 claim never uses theater.tick except [picture.play]
+
+// Nothing is drawn but by code that draws it again after the browser's graphics restart.
+claim never uses Marker.for_canvas except [easel.set_up, easel.keep_painted]
 
 // No favor is called in without its sack.
 claim never uses Favors.call_in except [Oats.bring_in]

@@ -7,12 +7,45 @@ import ../stage/plan
 
 const most_pixels_across = 2400
 
+// Whether the browser has restarted its graphics since the easel was last set up. That wipes both
+// canvases, and spoils their markers.
+var is_wiped = false
+
 // The backdrop is thousands of strokes, so it's drawn once a day on a canvas of its own.
 pub type Easel { front: Marker, back: Marker, backdrop_day: Day? = none }
 
 pub fn Easel.for_canvas(canvas: HTMLCanvasElement) -> Easel? {
-  back = try Marker.for_canvas(document.create_element("canvas"))
-  Easel { front: try Marker.for_canvas(canvas), back }
+  spare = document.create_element("canvas")
+  for sheet in [canvas, spare] { sheet.on_contextrestored(_ => @is_wiped = true) }
+  set_up(canvas, spare)
+}
+
+fn set_up(front: HTMLCanvasElement, back: HTMLCanvasElement) -> Easel? {
+  Easel { front: try Marker.for_canvas(front), back: try Marker.for_canvas(back) }
+}
+
+// Returns false while the browser's graphics are away, when nothing that's drawn would show.
+pub fn Easel.get_ready(edit self) -> Bool {
+  if is_lost(@front) or is_lost(@back) { return false }
+  if easel.is_wiped {
+    self = set_up(@front.pen.canvas, @back.pen.canvas) else return false
+    easel.is_wiped = false
+  }
+
+  true
+}
+
+// Not every browser can be asked.
+fn is_lost(marker: Marker) -> Bool {
+  marker.pen.is_context_lost() catch BrowserError(_) { false }
+}
+
+// For a picture that stands still, and so has no next frame to bring it back after a restart.
+pub fn keep_painted(canvas: HTMLCanvasElement, paint: fn(Marker)) {
+  loop {
+    if Marker.for_canvas(canvas) is some(marker) { paint(marker) }
+    _ = await canvas.next_contextrestored()
+  }
 }
 
 // Lays down the day's backdrop, and returns a marker that draws over it in the plan's units.

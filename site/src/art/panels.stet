@@ -24,7 +24,7 @@ import ../words/strip { Drawing }
 const side = 300.0
 const ground = 282.0
 
-pub fn paint(canvas: HTMLCanvasElement, drawing: Drawing, day: Day) {
+pub fn paint(marker: Marker, drawing: Drawing, day: Day) {
   claim before jaws.tips(gape) { drawing == :gap(gape) }
   claim before square.placard(_, pair, price, is_fresh, _) {
     drawing is :rate(moved, was, now)
@@ -39,8 +39,7 @@ pub fn paint(canvas: HTMLCanvasElement, drawing: Drawing, day: Day) {
   claim before person(_, actor, _, _) { is_in_the_story(actor.who, actor.facing, drawing) }
   claim before props.draw(_, happening, _) { drawing == :incident(happening) }
 
-  marker = Marker.for_canvas(canvas) else return
-  marker.at(Point(0, 0), size: F64(canvas.width) / side, () => {
+  marker.at(Point(0, 0), size: F64(marker.pen.canvas.width) / side, () => {
     marker.box(-9, -9, side + 9.0, side + 9.0, paper, width: 0)
     draw(marker, drawing, if drawing is :incident(happening) { happening.day } else { day })
   })

@@ -1,6 +1,7 @@
 // The comic strip of why a rate moved, above a chart of its other moves.
 import browser
 import widgets/dialog
+import ../art/easel { keep_painted }
 import ../art/panels
 import ../art/square { ink_of }
 import ../point { Point }
@@ -50,7 +51,9 @@ view Strip(swap: Int) {
           width="660"
           height="660"
           aria-hidden="true"
-          on.mount={panels.paint(element, panel.drawing, @day)}
+          on.mount={
+            await keep_painted(element, marker => panels.paint(marker, panel.drawing, @day))
+          }
         ></canvas>
         <figcaption>{panel.caption}</figcaption>
       </figure>

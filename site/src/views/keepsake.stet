@@ -1,6 +1,7 @@
 // Single buttons: a row of them to pick from, and the trail of the one that's being followed.
 import browser
 import ../art/coinage
+import ../art/easel { keep_painted }
 import ../art/marker { Marker }
 import ../point { Point }
 import ../rules/buttons { ButtonId, Place }
@@ -28,11 +29,15 @@ pub view ButtonRow(label: Str, place: Place) {
 }
 
 view Likeness(id: ButtonId) {
-  <canvas width="96" height="96" aria-hidden="true" on.mount={paint(element, id)}></canvas>
+  <canvas
+    width="96"
+    height="96"
+    aria-hidden="true"
+    on.mount={await keep_painted(element, marker => paint(marker, id))}
+  ></canvas>
 }
 
-fn paint(canvas: HTMLCanvasElement, id: ButtonId) {
-  marker = Marker.for_canvas(canvas) else return
+fn paint(marker: Marker, id: ButtonId) {
   marker.at(Point(47, 47), size: 3.1, () => coinage.button(marker, look_of(id)))
 }
 

@@ -107,22 +107,29 @@ fn play(canvas: HTMLCanvasElement) {
     last part_on_screen(canvas) returned some(measured) and identical(told, measured)
   }
 
-  // Each tick gets a frame of its own.
+  // Each tick gets a frame of its own, on an easel that can be drawn on.
+  claim before theater.tick(_, _) { last Easel.get_ready returned true }
   claim before theater.tick(_, _) {
     after theater.tick(_, _) returned _ { frame.draw called and Window.next_frame called }
   }
 
   await load_handwriting()
   var easel = Easel.for_canvas(canvas) else return
-  var last_frame = await Window.next_frame()
+  var last_frame = await Window.next_frame(), was_away = false
   loop {
     now = await Window.next_frame()
-    @in_view = part_on_screen(canvas)
-    if @in_view is some(part) {
-      theater.tick(min(now - last_frame, longest_frame_ms) / 1000.0, part)
+    seconds = min(now - last_frame, longest_frame_ms) / 1000.0
+    last_frame = now
+    showing = part_on_screen(canvas)
+    @in_view = showing
+    if not easel.get_ready() {
+      was_away = true
+      continue
     }
 
-    last_frame = now
+    // The graphics may have taken a scene's only frame with them, so it gets another.
+    if not was_away and showing is some(part) { theater.tick(seconds, part) }
+    was_away = false
     @is_large_print = canvas.get_bounding_client_rect().width < narrowest_for_small_print
     marker = easel.start_frame(theater.show.village.homes.day)
     frame.draw(marker, theater.show, theater.followed, @is_large_print)
