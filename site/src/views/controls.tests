@@ -1,4 +1,4 @@
-import test_tabs { BrowserTab, becomes_true, css, wait }
+import test_tabs { BoundingBox, BrowserTab, becomes_true, css, wait }
 import ../rules/village { Village }
 import ../visits { caption, rates, visit, watch_until }
 import ../words/narrator
@@ -179,4 +179,39 @@ test "on a phone, Next is beside Pause, and in the window" {
   (pause, next) = (tab.bounding_box("Pause"), tab.bounding_box("Next"))
   expect next.y == pause.y and 0.0 < next.x - (pause.x + pause.width) < 8.0
   expect next.y + next.height < 750.0 and not tab.overflows_horizontally(css("html, .next"))
+}
+
+// Scrolls the page just far enough down to show all of Next.
+fn scroll_to_next(tab: BrowserTab, height: Int) {
+  next = tab.bounding_box("Next")
+  tab.scroll_by(css("h1"), 0, (next.y + next.height - F64(height)).ceil())
+}
+
+// Which of the village, its caption, Pause and Next aren't all in the window.
+fn cut_off(tab: BrowserTab, width: Int, height: Int) -> List<Text> {
+  parts: List<Text> = ["#village", ".caption", ".pacing > :first-child", ".next"]
+  parts.filter(part => {
+    BoundingBox { x, y, width: across, height: down } = tab.bounding_box(css(part))
+    x < 0.0 or y < 0.0 or x + across > F64(width) or y + down > F64(height)
+  })
+}
+
+test "on a sideways phone, one scroll is enough for 29 taps of Next to show a scene each" {
+  set_time_limit(5m)
+  (width, height) = each((844, 390), (750, 342), (667, 375))
+  var village = Village(4)
+  tab = visit()
+  for control in ["5x", "Pause"] { tab.click(control) }
+  tab.resize(width, height)
+  scroll_to_next(tab, height)
+  next = tab.bounding_box("Next")
+  for _ in 0..29 {
+    tab.tap("Next")
+    village.step()
+    expect becomes_true(3s, () => tab.is_visible("Play") or tab.is_visible("Show me"))
+    expect caption(tab) == narrator.caption(village) and not tab.is_visible("Show me")
+    expect cut_off(tab, width, height) == [] and tab.bounding_box("Next") == next
+  }
+
+  expect caption(tab).starts_with("Snap!")
 }
