@@ -184,7 +184,7 @@ test "on a phone, Next is beside Pause, and in the window" {
 // Scrolls the page just far enough down to show all of Next.
 fn scroll_to_next(tab: BrowserTab, height: Int) {
   next = tab.bounding_box("Next")
-  tab.scroll_by(css("h1"), 0, (next.y + next.height - F64(height)).ceil())
+  tab.scroll_by(css(".caption"), 0, (next.y + next.height - F64(height)).ceil())
 }
 
 // Which of the village, its caption, Pause and Next aren't all in the window.
@@ -214,4 +214,31 @@ test "on a sideways phone, one scroll is enough for 29 taps of Next to show a sc
   }
 
   expect caption(tab).starts_with("Snap!")
+}
+
+test "on any sideways phone, the village, its caption, Pause and Next fit together" {
+  set_time_limit(5m)
+  tab = visit()
+  watch_until(tab, "The rate rises")
+  for width in 568..=1100 by 38 {
+    for height in [280, 320, 360, 412, 450, 500] {
+      tab.resize(width, height)
+      scroll_to_next(tab, height)
+      expect cut_off(tab, width, height) == [] and not tab.overflows_horizontally(css("html"))
+    }
+  }
+}
+
+test "on a sideways phone, neither the notice nor Show me takes Pause and Next away" {
+  set_time_limit(5m)
+  (width, height) = each((568, 320), (667, 375), (844, 390), (932, 430))
+  tab = visit()
+  tab.resize(width, height)
+  for _ in 0..2 { tab.press_in("The village", "+") }
+  scroll_to_next(tab, height)
+  expect becomes_true(5s, () => tab.is_visible("Show me"))
+  expect not tab.bounding_box(css(".toast")).overlaps(tab.bounding_box(css(".pacing")))
+  tab.click("Show me")
+  expect becomes_true(5s, () => caption(tab).starts_with("Bram gives Hattie"))
+  expect cut_off(tab, width, height) == []
 }
