@@ -204,3 +204,23 @@ dialog.books { width: min(780px, 100vw - 20px) }
   /* A control that gets the focus is scrolled out from under it. */
   :is(.narration, aside) * { scroll-margin-top: calc(100vw * 760 / 1200) }
 }
+
+/* On a sideways phone, the caption and its buttons go beside the village, so one scroll shows all. */
+@media (width >= 560px) and (height <= 500px) {
+  main { display: flex; flex-direction: column; padding: 8px }
+
+  .stage {
+    display: grid;
+    grid-template-columns: minmax(0, calc((100dvh - 24px) * 1200 / 760)) minmax(242px, 1fr);
+    gap: 8px;
+  }
+
+  /* The picture alone sets the height, so a long caption can't move Next from under a finger. */
+  .narration { flex-direction: column; gap: 8px; contain: size }
+  .caption { align-self: stretch; align-items: safe center; flex: 1; padding: 4px 8px; overflow-y: auto; font-size: 16px }
+
+  /* Toasts keep clear of the village and the buttons. */
+  .toasts { --toasts-inset: 0 8px auto auto; width: 242px }
+  .toast { flex-wrap: wrap }
+  .toast > span:has(+ [aria-keyshortcuts]) { flex-basis: 100% }
+}
