@@ -272,3 +272,36 @@ test "at the first Wedding, four baskets are empty, and nobody is hungry" {
   expect caption(village) == "The village eats 3 eggs for supper, and goes to bed."
   expect village.homes.winter.hungry.is_empty()
 }
+
+// The first village, after this many presses of Next.
+fn pressed(times: Int) -> Village {
+  var village = Village(4)
+  for _ in 0..times { village.step() }
+  village
+}
+
+test "Pip keeps the credit for shutting the triangle when a later swap moves nothing" {
+  var village = pressed(183)
+  village.meddle(:lend_hen, :hattie)
+  for _ in 183..191 { village.step() }
+  expect caption(village)
+    == "Hattie gives Bram 5 eggs for a favor. The rate stays at 5 eggs to the favor."
+  village.step()
+  expect caption(village)
+    == "Snap! That lap broke even, so the triangle is shut. Pip is 7 buttons richer."
+}
+
+test "Pip doesn't get the credit when Mungo's swap shuts the triangle" {
+  var village = pressed(11)
+  village.meddle(:lend_hen, :mungo)
+  for _ in 11..19 { village.step() }
+  expect caption(village).starts_with("Mungo gives Gran 4 eggs for a favor.")
+  village.step()
+  expect caption(village) == "Somebody else's swap has shut the triangle. Pip is 2 buttons richer."
+}
+
+test "on the first Lantern Night, Pip doesn't squint until the day's first errand is over" {
+  expect caption(pressed(237)).starts_with("Lantern Night.") and pressed(237).homes.day == 7
+  expect caption(pressed(240)).starts_with("Odile gives Mungo")
+  expect caption(pressed(241)).starts_with("Pip squints")
+}
