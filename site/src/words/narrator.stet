@@ -97,6 +97,19 @@ fn lap(village: Village, trip: Trip) -> Text {
 }
 
 fn pips_day(board: Board, profit: Int) -> Text {
+  // The credit goes to the swap that found the triangle open, and since which it has stood shut.
+  claim every at in 0..board.swaps.size {
+    if board.rates_after(at)?.opening() is not none and every count in at + 1..=board.swaps.size {
+      board.rates_after(count)?.opening() is none
+    } {
+      is_hers = board.swaps[at].deal.reason is :round_trip(_)
+      result.starts_with(if is_hers { "Snap!" } else { "Somebody else's swap" })
+    }
+  }
+
+  // Nobody gets any while it's open.
+  claim if board.rates()?.opening() is not none { result.starts_with("There aren't the goods") }
+
   ending = if board.rates()?.opening() is not none {
     "There aren't the goods for a lap, so the triangle stays open."
   } else if board.swaps.last()?.deal.reason is some(:round_trip(_)) {

@@ -198,20 +198,29 @@ test "when Pip gives up, the caption doesn't call the triangle shut" {
     == "There aren't the goods for a lap, so the triangle stays open. Pip makes nothing this time."
 }
 
-test "Pip gets the credit for a shut triangle just when her own deal was the last" {
-  var was_beaten_to_it = false
-  for seed in 0..6 {
-    play(seed, meddling: 0.2, (_, village) => {
-      if village.scene is not :pip_rests(_) { return }
+test "Pip gets the credit just when hers was the swap that was last seen to shut the triangle" {
+  var was_beaten_to_it = false, was_followed = false
+  for seed in 0..12 {
+    var shut_by: Villager? = none
+    play(seed, meddling: 0.2, (before, village) => {
       is_shut = village.board.rates()?.gape() == 0
-      was_last = village.board.swaps.last()?.deal.visitor is some(:pip)
-      expect caption(village).starts_with("Snap!") == (is_shut and was_last)
+      if is_shut and before.board.rates()?.gape() != 0 {
+        shut_by = village.deal_on_stage()?.visitor
+      }
+
+      if village.scene is not :pip_rests(_) { return }
+      is_hers = shut_by == Villager.pip
+      expect caption(village).starts_with("Snap!") == (is_shut and is_hers)
+      expect caption(village).starts_with("Somebody else's") == (is_shut and not is_hers)
       expect caption(village).contains("stays open") == not is_shut
-      if is_shut and not was_last { was_beaten_to_it = true }
+      if is_shut and not is_hers { was_beaten_to_it = true }
+      if is_shut and is_hers and village.board.swaps.last()?.deal.visitor != Villager.pip {
+        was_followed = true
+      }
     })
   }
 
-  expect was_beaten_to_it
+  expect was_beaten_to_it and was_followed
 }
 
 test "a yank's caption has the holder pulling, and the debtors out of bed" {
