@@ -70,6 +70,23 @@ pub fn Board.rates_after(self, count: Int) -> Rates? {
   }
 }
 
+fn Board.is_open_after(self, count: Int) -> Bool { @rates_after(count)?.opening() is not none }
+
+// The latest deal that found the triangle open. If it's shut now, that's the one that shut it.
+pub fn Board.last_made_while_open(self) -> Deal? {
+  claim every at in 0..@swaps.size {
+    if @is_open_after(at) and every later in at + 1..@swaps.size { not @is_open_after(later) } {
+      result == @swaps[at].deal
+    }
+  }
+
+  for at, swap in reverse @swaps {
+    if @is_open_after(at) { return swap.deal }
+  }
+
+  none
+}
+
 // Whether the deal has a cause, and would move its rate only the way that the cause pushes.
 pub fn Board.warrants(self, deal: Deal) -> Bool {
   // A want never makes its good cheaper, and a glut never makes it dearer.

@@ -112,7 +112,7 @@ fn pips_day(board: Board, profit: Int) -> Text {
 
   ending = if board.rates()?.opening() is not none {
     "There aren't the goods for a lap, so the triangle stays open."
-  } else if board.swaps.last()?.deal.reason is some(:round_trip(_)) {
+  } else if board.last_made_while_open()?.reason is some(:round_trip(_)) {
     "Snap! That lap broke even, so the triangle is shut."
   } else {
     "Somebody else's swap has shut the triangle."
