@@ -121,4 +121,30 @@ class Tab {
     await until("the scene ends", () => this.run(() => document.querySelector("[aria-label=Play]") !== null))
     await this.frames()
   }
+
+  // What's showing of the page, which is less than the window once it has been pinched.
+  screen() {
+    return this.run(() => {
+      const { offsetLeft: left, offsetTop: top, width, height } = visualViewport
+      return { left, top, right: left + width, bottom: top + height }
+    })
+  }
+
+  box(selector) {
+    return this.run(selector => document.querySelector(selector).getBoundingClientRect().toJSON(), selector)
+  }
+
+  // Where a point of the village's plan is in the window.
+  async spot(x, y) {
+    const { left, top, width } = await this.box("#village")
+    return { x: left + x * width / 1200, y: top + y * width / 1200 }
+  }
+
+  async tap({ x, y }, fingerWidth = 1) {
+    const { left, top } = await this.screen()
+    const finger = { x: x - left, y: y - top, radiusX: fingerWidth / 2, radiusY: fingerWidth / 2 }
+    await this.tell("Input.dispatchTouchEvent", { type: "touchStart", touchPoints: [finger] })
+    await this.tell("Input.dispatchTouchEvent", { type: "touchEnd", touchPoints: [] })
+    await this.frames()
+  }
 }
