@@ -6,6 +6,11 @@ import { until, withChromium } from "./support/chromium.mjs"
 
 const showMe = ".toast [aria-keyshortcuts]"
 
+const doorsteps = {
+  Hattie: [295, 322], Bram: [503, 272], Odile: [697, 272], Mungo: [905, 322],
+  Wren: [985, 560], Gran: [865, 700], Alder: [335, 700],
+}
+
 const notice = tab => tab.text(`.toast:has([aria-keyshortcuts]) span`)
 
 async function isShowing(tab, box) {
@@ -21,9 +26,11 @@ async function isNoticeShowing(tab) {
   return true
 }
 
-// Whether somebody whose feet are at this point of the plan is showing, from hat to boots.
-async function isPersonShowing(tab, x, y) {
-  const [from, to] = [await tab.spot(x - 32, y - 112), await tab.spot(x + 32, y)]
+// Whether a host and their visitor are both showing, from hat to boots.
+async function isDealShowing(tab, host) {
+  const [x, y] = doorsteps[host], visitor = x < 600 ? x + 108 : x - 108
+  const from = await tab.spot(Math.min(x, visitor) - 32, y - 112)
+  const to = await tab.spot(Math.max(x, visitor) + 32, y + 6)
   return isShowing(tab, { left: from.x, top: from.y, right: to.x, bottom: to.y })
 }
 
@@ -41,5 +48,82 @@ test("at 2x, the notice can be seen, and Show me brings Wren and Mungo into view
   assert.ok(await isNoticeShowing(tab))
   await tapShowMe(tab)
   await until("the swap", async () => (await tab.text(".caption")).startsWith("Wren gives Mungo 6 buttons for 3 eggs."))
-  assert.ok(await isPersonShowing(tab, 905, 322) && await isPersonShowing(tab, 797, 328))
+  assert.ok(await isDealShowing(tab, "Mungo"))
+}))
+
+// Magnifies the page, and pans until a point of the picture is in the screen's top left corner, or
+// its bottom right. Near the picture's edge, that leaves only a sliver of it showing.
+async function pinchOn(tab, scale, across, down, corner) {
+  await tab.tell("Emulation.setPageScaleFactor", { pageScaleFactor: scale })
+  await tab.run((across, down, corner) => {
+    const pin = document.querySelector(".picture").appendChild(document.createElement("i"))
+    Object.assign(pin.style, { position: "absolute", left: `${across}%`, top: `${down}%` })
+    pin.scrollIntoView({ block: corner, inline: corner })
+    pin.remove()
+  }, across, down, corner)
+  await tab.frames()
+}
+
+const isAtRest = tab => tab.run(() => document.querySelector("[aria-label=Play]") !== null)
+
+// Chromium stops at 5x unless it's told otherwise.
+const allowTenfold = tab => tab.run(() => document.querySelector("[name=viewport]").content += ", maximum-scale=10")
+
+for (const [width, height] of [[390, 750], [844, 390]]) {
+  test(`at ${width} by ${height}, wherever it's pinched up to 6x, a waiting deal says so, and Show me shows it`, () => withChromium([], async tab => {
+    let seed = width, notices = 0
+    const pick = choices => choices[(seed = seed * 16807 % 2147483647) % choices.length]
+    await tab.visit(width, height)
+    await allowTenfold(tab)
+    for (let press = 1; press <= 29; press++) {
+      await tab.run(top => scrollTo(0, top), pick([0, 0, 400]))
+      if (pick([true, false, false])) await tab.press("Zoom in")
+      const view = [pick([1, 1.2, 1.5, 2, 3, 5, 6]), pick([2, 30, 70, 98]), pick([2, 50, 98]), pick(["start", "end"])]
+      await pinchOn(tab, ...view)
+      await tab.press("5x", "Next")
+      await until("a notice or the scene's end", async () => await notice(tab) || isAtRest(tab))
+      const words = await notice(tab), where = `at press ${press}, pinched on ${view}`
+      if (!words) continue
+      notices++
+      assert.ok(await isNoticeShowing(tab), `the notice isn't showing ${where}`)
+      const [, host] = words.match(/^\w+ and (\w+) are waiting for you to look\.$/)
+      await tapShowMe(tab)
+      assert.ok(await isDealShowing(tab, host), `the deal isn't showing ${where}`)
+      await until("the scene's end", () => isAtRest(tab))
+    }
+
+    assert.match(await tab.text(".caption"), /^Snap!/)
+    assert.ok(notices >= 15)
+  }))
+}
+
+test("past the limit, the notice says to pinch out, and it follows the screen until you do", () => withChromium([], async tab => {
+  await tab.visit(390, 750)
+  await allowTenfold(tab)
+  await tab.press("Next")
+  for (const [scale, across, advice] of [[6.3, 50, ""], [6.5, 70, " Pinch out to see them both."], [10, 2, " Pinch out to see them both."], [3, 98, ""]]) {
+    await pinchOn(tab, scale, across, 98, "start")
+    assert.equal(await notice(tab), `Bram and Hattie are waiting for you to look.${advice}`)
+    assert.ok(await isNoticeShowing(tab))
+  }
+}))
+
+test("the notice is back if Show me couldn't help, and stays away once it's dismissed", () => withChromium([], async tab => {
+  await tab.visit(390, 750)
+  await pinchOn(tab, 3, 98, 98, "start")
+  await tab.run(() => { Element.prototype.scrollIntoView = () => {} })
+  await tab.press("Next")
+  await until("the notice", () => notice(tab))
+  await tapShowMe(tab)
+  assert.ok(await notice(tab) && await isNoticeShowing(tab))
+  await tab.press("Dismiss")
+  await tab.frames()
+  assert.equal(await notice(tab), null)
+}))
+
+test("news of meddling doesn't push the notice off a sideways phone", () => withChromium([], async tab => {
+  await tab.visit(667, 280)
+  await tab.press("Zoom in", "Zoom in", "Lend a hen", "Lend a hen", "Lend a hen", "Next")
+  await until("the notice", () => notice(tab))
+  assert.ok(await isNoticeShowing(tab))
 }))
