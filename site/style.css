@@ -134,6 +134,8 @@ h1 {
   &:hover { outline: 3px dashed var(--ink) }
 }
 
+.waiting-deal { position: absolute }
+
 .hint { color: #655c6e; font-size: 14px }
 
 .rates { display: grid; gap: 4px }
@@ -170,6 +172,19 @@ dialog {
   h2 { font-size: 27px; -webkit-text-stroke: 0.5px }
   .close { position: sticky; top: 0; z-index: 1; float: right; margin-left: 12px }
 }
+
+/* Pinching the page would leave the toasts behind, so they're placed by the screen's own edges. */
+.toasts {
+  --margin: calc(1rem / var(--pinch));
+  --right: calc(100% - var(--screen-right) + var(--margin));
+  --toasts-inset: auto var(--right) calc(100% - var(--screen-bottom) + var(--margin)) auto;
+  scale: calc(1 / var(--pinch));
+  transform-origin: bottom right;
+}
+
+/* If they don't all fit, the last run off the screen. So a waiting deal's notice goes first. */
+.toasts:popover-open { display: flex; flex-direction: column }
+.toast:has([aria-keyshortcuts]) { order: -1 }
 
 .toast { border: 3px solid var(--ink); border-radius: var(--wonky); background: var(--paper) }
 
@@ -220,7 +235,13 @@ dialog.books { width: min(780px, 100vw - 20px) }
   .caption { align-self: stretch; align-items: safe center; flex: 1; padding: 4px 8px; overflow-y: auto; font-size: 16px }
 
   /* Toasts keep clear of the village and the buttons. */
-  .toasts { --toasts-inset: 0 8px auto auto; width: 242px }
+  .toasts {
+    --margin: calc(8px / var(--pinch));
+    --toasts-inset: var(--screen-top) var(--right) auto auto;
+    width: 242px;
+    transform-origin: top right;
+  }
+
   .toast { flex-wrap: wrap }
   .toast > span:has(+ [aria-keyshortcuts]) { flex-basis: 100% }
 }

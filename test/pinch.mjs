@@ -56,6 +56,8 @@ test("at 2x, the notice can be seen, and Show me brings Wren and Mungo into view
 async function pinchOn(tab, scale, across, down, corner) {
   await tab.tell("Emulation.setPageScaleFactor", { pageScaleFactor: scale })
   await tab.run((across, down, corner) => {
+    // Otherwise the browser scrolls to follow a caption that changes, and may lose the sliver.
+    document.body.style.overflowAnchor = "none"
     const pin = document.querySelector(".picture").appendChild(document.createElement("i"))
     Object.assign(pin.style, { position: "absolute", left: `${across}%`, top: `${down}%` })
     pin.scrollIntoView({ block: corner, inline: corner })
@@ -121,9 +123,16 @@ test("the notice is back if Show me couldn't help, and stays away once it's dism
   assert.equal(await notice(tab), null)
 }))
 
-test("news of meddling doesn't push the notice off a sideways phone", () => withChromium([], async tab => {
-  await tab.visit(667, 280)
-  await tab.press("Zoom in", "Zoom in", "Lend a hen", "Lend a hen", "Lend a hen", "Next")
-  await until("the notice", () => notice(tab))
-  assert.ok(await isNoticeShowing(tab))
+test("news of meddling doesn't push the notice off the screen, whichever came first", () => withChromium([], async tab => {
+  const hens = Array(3).fill("Lend a hen")
+  for (const [width, height] of [[667, 280], [540, 280]]) {
+    for (const [before, after] of [[hens, []], [[], hens]]) {
+      await tab.visit(width, height)
+      await tab.press("Zoom in", "Zoom in", ...before, "Next")
+      await until("the notice", () => notice(tab))
+      await tab.press(...after)
+      await tab.frames()
+      assert.ok(await isNoticeShowing(tab), `at ${width} by ${height}, with ${after.length} hens after it`)
+    }
+  }
 }))

@@ -1,6 +1,5 @@
 // Three Eggs to the Favor: a village that trades in buttons, eggs and favors.
 import widgets/dialog
-import widgets/toasts
 import widgets/tooltips
 import ./art/easel
 import ./art/marker { Marker }
@@ -13,6 +12,7 @@ import ./views/comic { Comic }
 import ./views/controls { Calendar, Extras, Pacing }
 import ./views/keepsake { Keepsake }
 import ./views/neighbor { Neighbor }
+import ./views/notices { Notices }
 import ./views/picture { Picture }
 import ./views/rates { Rates }
 import ./words/narrator
@@ -49,7 +49,7 @@ view Page() {
     if theater.overlay is some(:comic(pair)) { <Comic pair={pair}/> }
     if theater.overlay is some(:books) { <Books/> }
     <dialog.ConfirmDialog/>
-    <toasts.ToastList/>
+    <Notices/>
     <tooltips.Tooltips/>
   </main>
 }

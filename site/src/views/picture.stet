@@ -21,8 +21,12 @@ const longest_frame_ms = 250.0
 // In a picture that's fewer pixels across than this, the cards' usual print is too small to read.
 const narrowest_for_small_print = 700.0
 
+// Two people face to face need a sixth of the picture's width, and a sixth of its height.
+const deals_across_picture = 6.0
+
 var zoom = Zoom.new()
 var is_large_print = false
+var is_pinched_too_far = false
 
 // What could be seen of the village in the latest frame, if any of it could.
 var in_view: Sight? = none
@@ -32,14 +36,35 @@ live unseen_deal = if @in_view is some(part) { theater.show.deal_outside(part) }
 // A village that stopped without a word would look broken.
 task point_out_unseen_deal {
   run while @unseen_deal is not none and not theater.is_paused and theater.overlay is none
-  restart on @unseen_deal
+  restart on @unseen_deal, @is_pinched_too_far
 
   deal = @unseen_deal else return
-  words = "{deal.visitor.title} and {deal.host.title} are waiting for you to look."
-  if await toasts.show_with_button(words, "Show me", duration: 0s) {
-    @zoom = Zoom.new()
-    Window.scroll_into_view("picture")
+  advice = if @is_pinched_too_far { " Pinch out to see them both." } else { "" }
+  words = "{deal.visitor.title} and {deal.host.title} are waiting for you to look.{advice}"
+  while await toasts.show_with_button(words, "Show me", duration: 0s) {
+    show_waiting_deal()
+
+    // This task is stopped as soon as a frame finds the deal in view.
+    for _ in 0..2 { _ = await Window.next_frame() }
   }
+}
+
+// Each way, this shows the whole village if there's room, and otherwise centers the deal.
+fn show_waiting_deal() {
+  @zoom = Zoom.new()
+  (across, down) = share_that_fits()
+  document.element("div#picture").scroll_into_view(block: :nearest, inline: :nearest)
+  document.element("div.waiting-deal").scroll_into_view(
+    block: if down < 1.0 { :center } else { :nearest },
+    inline: if across < 1.0 { :center } else { :nearest },
+  )
+}
+
+// How much of the picture's width the screen has room for, and how much of its height.
+fn share_that_fits() -> (F64, F64) {
+  picture = document.element("div#picture")
+  screen = window.visual_viewport else panic("a page that's open has a viewport")
+  (screen.width / F64(picture.client_width), screen.height / F64(picture.client_height))
 }
 
 pub view Picture() {
@@ -74,6 +99,16 @@ pub view Picture() {
         }
       </div>
     </Zoomable>
+
+    // Show me scrolls to this. It's where the two will be once the zoom is undone.
+    if @unseen_deal is some(deal) {
+      middle = plan.doorstep(deal.host).toward(cast.face_to_face_with(deal.host), 0.5).moved(0, -56)
+      <div
+        class="waiting-deal"
+        style.left="{middle.x / plan.width * 100.0}%"
+        style.top="{middle.y / plan.height * 100.0}%"
+      ></div>
+    }
   </div>
 }
 
@@ -122,6 +157,8 @@ fn play(canvas: HTMLCanvasElement) {
     last_frame = now
     showing = part_on_screen(canvas)
     @in_view = showing
+    (across, down) = share_that_fits()
+    @is_pinched_too_far = min(across, down) < 1.0 / deals_across_picture
     if not easel.get_ready() {
       was_away = true
       continue
