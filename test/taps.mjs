@@ -27,3 +27,31 @@ test("after press 10, a fingertip on Pip brings up Pip, and one on the card open
   assert.deepEqual(await tapOn(tab, 425, 596, 24), ["Pip", null])
   assert.deepEqual(await tapOn(tab, 600, 618, 24), ["Pip", "How it came to be 3 eggs to the favor"])
 }))
+
+// Whose feet are where after press 9, when Bram is at Alder's door, in front of a card.
+const feet = {
+  Hattie: [295, 322], Bram: [443, 706], Odile: [697, 272], Mungo: [905, 322],
+  Wren: [985, 560], Gran: [865, 700], Alder: [335, 700], Pip: [222, 545],
+}
+
+test("however wide the finger, a tap on somebody's boots or face brings up their sheet alone", () => withChromium([], async tab => {
+  await tab.visit(390, 750)
+  await tab.next(9)
+  for (const fingerWidth of [1, 24, 48]) {
+    for (const up of [4, 62]) {
+      for (const [who, [x, y]] of Object.entries(feet)) {
+        assert.deepEqual(await tapOn(tab, x, y - up, fingerWidth), [who, null])
+        assert.equal(await tab.text(".hotspot:hover"), null, `a tap on ${who} outlines something else`)
+      }
+    }
+  }
+}))
+
+test("in a heap of debtors who lie over a card, a tap finds whoever is on top there", () => withChromium([], async tab => {
+  await tab.visit(390, 750)
+  await tab.next(444)
+  assert.match(await tab.text(".caption"), /^Mungo calls in 10 favors/)
+  for (const [who, x, y] of [["Gran", 743, 372], ["Alder", 788, 326], ["Gran", 788, 360], ["Odile", 788, 346]]) {
+    assert.deepEqual(await tapOn(tab, x, y, 24), [who, null])
+  }
+}))
