@@ -3,6 +3,7 @@ import widgets/dialog
 import widgets/tooltips
 import ./art/easel
 import ./art/marker { Marker }
+import ./art/picking
 import ./rules/favors { Favors }
 import ./rules/oats { Oats }
 import ./rules/village { Village }
@@ -21,8 +22,8 @@ import ./words/narrator
 claim never uses Village.step except [theater.tick]
 claim never uses theater.tick except [picture.play]
 
-// Nothing is drawn but by code that draws it again after the browser's graphics restart.
-claim never uses Marker.for_canvas except [easel.set_up, easel.keep_painted]
+// Nothing is shown but by code that draws it again after the browser's graphics restart.
+claim never uses Marker.for_canvas except [easel.set_up, easel.keep_painted, picking.scrap]
 
 // No favor is called in without its sack.
 claim never uses Favors.call_in except [Oats.bring_in]

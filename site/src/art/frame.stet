@@ -66,7 +66,7 @@ pub fn draw(steady: Marker, show: Show, followed: ButtonId?, is_large_print: Boo
   business.draw(marker, show, actors)
 }
 
-fn outfit(village: Village, who: Villager) -> Outfit {
+pub fn outfit(village: Village, who: Villager) -> Outfit {
   claim result.coat_buttons == village.homes.goods.buttons.ids_at(:coat(who))
 
   Outfit {

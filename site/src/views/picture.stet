@@ -4,6 +4,7 @@ import extra/zoomable { Zoom, Zoomable }
 import widgets/toasts
 import ../art/easel { Easel }
 import ../art/frame
+import ../art/picking
 import ../lettering/nib
 import ../point { Point }
 import ../rules/money { Pair }
@@ -27,6 +28,9 @@ const deals_across_picture = 6.0
 var zoom = Zoom.new()
 var is_large_print = false
 var is_pinched_too_far = false
+
+// Whether the latest press in the picture was on somebody, who comes before any house or card.
+var is_press_on_person = false
 
 // What could be seen of the village in the latest frame, if any of it could.
 var in_view: Sight? = none
@@ -70,7 +74,11 @@ fn share_that_fits() -> (F64, F64) {
 pub view Picture() {
   <div id="picture" class="picture">
     <Zoomable label="The village" zoom={edit @zoom} fills most={4.0}>
-      <div class="paper">
+      <div
+        class="paper"
+        on.pointerdown={pick_person(event)}
+        on.touchend={keep_tap_for_person(event.handle)}
+      >
         <canvas
           id="village"
           width="1200"
@@ -113,7 +121,8 @@ pub view Picture() {
 }
 
 // A see-through button over part of the drawing, so that the keyboard can reach it too. Zooming may
-// put it outside the frame, so Tab then skips it for its twin beside the picture.
+// put it outside the frame, so Tab then skips it for its twin beside the picture. A click by the
+// keyboard has a count of 0, and is never meant for somebody who's standing in front.
 view Hotspot(label: Str, middle: Point, size: Point, on.press) {
   <button
     class="plain hotspot"
@@ -124,13 +133,31 @@ view Hotspot(label: Str, middle: Point, size: Point, on.press) {
     style.top="{middle.y / plan.height * 100.0}%"
     style.width="{size.x / plan.width * 100.0}%"
     style.height="{size.y / plan.height * 100.0}%"
-    on.click={on.press()}
+    on.click={if event.click_count == 0 or not @is_press_on_person { on.press() }}
   ></button>
 }
 
-// People move about, so they have no hotspots, and are found by where the pointer is.
+// People move about, so they have no hotspots, and are found by where the pointer is. It has to be
+// as it comes down, since a browser moves a finger's click onto any button that's near.
+fn pick_person(event: PointerEvent) {
+  found = picking.person_at(theater.show, spot_of(event))
+  @is_press_on_person = found is not none
+  if found is some(who) { theater.call_on(who) }
+}
+
+// Otherwise a house or a card beside them would be outlined. A scroll's end can't be canceled.
+fn keep_tap_for_person(handle: EventHandle) {
+  touch_end = browser.event_of(handle) else return
+  if @is_press_on_person and touch_end.cancelable { touch_end.prevent_default() }
+}
+
+fn spot_of(event: PointerEvent) -> Point {
+  Point(event.x / event.width * plan.width, event.y / event.height * plan.height)
+}
+
+// On bare ground, a near miss will do. A hit on somebody else overrules it, as the press bubbles.
 fn pick_passer_by(event: PointerEvent) {
-  spot = Point(event.x / event.width * plan.width, event.y / event.height * plan.height)
+  spot = spot_of(event)
   for actor in cast.actors(theater.show) {
     if actor.at.moved(0, -45).distance_to(spot) < 50.0 { theater.call_on(actor.who) }
   }
