@@ -237,7 +237,7 @@ dialog.books { width: min(780px, 100vw - 20px) }
   /* Toasts keep clear of the village and the buttons. */
   .toasts {
     --margin: calc(8px / var(--pinch));
-    --toasts-inset: var(--screen-top) var(--right) auto auto;
+    --toasts-inset: calc(var(--screen-top) + var(--margin)) var(--right) auto auto;
     width: 242px;
     transform-origin: top right;
   }

@@ -136,3 +136,21 @@ test("news of meddling doesn't push the notice off the screen, whichever came fi
     }
   }
 }))
+
+test("the toasts come to rest while a finger holds a pinched page against its edge", () => withChromium([], async tab => {
+  await tab.visit(1440, 900, { isPhone: false })
+  const touch = (type, ...touchPoints) => tab.tell("Input.dispatchTouchEvent", { type, touchPoints })
+  for (const pageScaleFactor of [1.13, 1.21, 1.37]) {
+    await tab.tell("Emulation.setPageScaleFactor", { pageScaleFactor })
+    await touch("touchStart", { x: 900, y: 20 })
+    for (const x of [800, 600, 400, 200]) await touch("touchMove", { x, y: 20 })
+    await tab.frames()
+    await tab.run(() => {
+      window.moves = 0
+      new MutationObserver(() => window.moves++).observe(document.querySelector(".toasts"), { attributes: true })
+    })
+    await tab.frames()
+    assert.equal(await tab.run(() => window.moves), 0)
+    await touch("touchEnd")
+  }
+}))

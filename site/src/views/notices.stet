@@ -16,12 +16,11 @@ task follow_the_screen {
 
 fn measure() -> Screen {
   viewport = window.visual_viewport else panic("a page that's open has a viewport")
-  Screen {
-    top: viewport.offset_top,
-    right: viewport.offset_left + viewport.width,
-    bottom: viewport.offset_top + viewport.height,
-    scale: viewport.scale,
-  }
+
+  // At the page's edge, Chromium adds or drops a fraction of a pixel whenever the toasts move, so
+  // following that would never end.
+  (left, top) = (viewport.offset_left.floor(), viewport.offset_top.floor())
+  Screen { top, right: left + viewport.width, bottom: top + viewport.height, scale: viewport.scale }
 }
 
 pub view Notices() {
