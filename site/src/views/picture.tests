@@ -112,13 +112,25 @@ test "the notice goes by itself once you look, or pause" {
   expect becomes_true(2s, () => not tab.is_visible("Show me"))
 }
 
+// How much the page is magnified, as the toasts have been told.
+fn pinch(tab: BrowserTab) -> F64? {
+  style = try tab.attribute(css(".toasts"), "style")
+  (try style.cut_text("--pinch: ").1).cut(';').0.to_float()
+}
+
 test "a swap waits while the whole page is pinched in on something else" {
   set_time_limit(120s)
   tab = visit()
   tab.click("2x")
   tab.finger_down(css(".verdict"), 150, 10)
   tab.finger_down(css(".verdict"), 170, 10, finger: 2)
-  tab.finger_move(css(".verdict"), -150, 10)
+
+  // A busy browser makes less of a gesture, and may leave the deal in view.
+  for attempt in 0..10 {
+    if pinch(tab) is some(scale) and scale > 1.7 { break }
+    tab.finger_move(css(".verdict"), -150.0 - F64(attempt) * 20.0, 10)
+  }
+
   wait(5s)
   expect rates(tab)[1] == "? eggs to the favor"
   for finger in [1, 2] { tab.finger_up(finger: finger) }
