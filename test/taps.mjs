@@ -2,16 +2,13 @@
 // Taps on the picture, with fingertips that are wide enough for the browser to guess at their aim.
 import assert from "node:assert/strict"
 import { test } from "node:test"
-import { sleep, withChromium } from "./support/chromium.mjs"
+import { withChromium } from "./support/chromium.mjs"
 
 // Taps a point of the plan. Returns whose sheet is up, and the title of any strip that opened.
 async function tapOn(tab, x, y, fingerWidth) {
   await tab.tap(await tab.spot(x, y), fingerWidth)
   const seen = [await tab.text(".names [aria-pressed=true]"), await tab.text(".comic h2")]
   if (seen[1]) await tab.press("Close")
-
-  // A second tap that came sooner would zoom the picture.
-  await sleep(350)
   return seen
 }
 

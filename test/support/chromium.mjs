@@ -8,9 +8,11 @@ import { tmpdir } from "node:os"
 import { extname, join } from "node:path"
 import { setTimeout as sleep } from "node:timers/promises"
 
-export { sleep }
-
 const types = { ".html": "text/html", ".js": "text/javascript", ".css": "text/css" }
+
+// A tap that follows another sooner than this is half of a double tap. That zooms the picture, and
+// a Stet page drops it if a new control has taken the place of the first, as the next Show me does.
+const doubleTapMs = 500
 
 // Asks until the answer is truthy, and returns it.
 export async function until(what, ask, seconds = 60) {
@@ -76,6 +78,7 @@ class Tab {
     this.tellBrowser = send
     this.tell = (method, params) => send(method, params, session)
     this.address = address
+    this.readyToTap = Promise.resolve()
   }
 
   // Opens the first village, paused at "The square is blank."
@@ -140,11 +143,14 @@ class Tab {
     return { x: left + x * width / 1200, y: top + y * width / 1200 }
   }
 
+  // Always a single tap, however fast the machine is.
   async tap({ x, y }, fingerWidth = 1) {
+    await this.readyToTap
     const { left, top } = await this.screen()
     const finger = { x: x - left, y: y - top, radiusX: fingerWidth / 2, radiusY: fingerWidth / 2 }
     await this.tell("Input.dispatchTouchEvent", { type: "touchStart", touchPoints: [finger] })
     await this.tell("Input.dispatchTouchEvent", { type: "touchEnd", touchPoints: [] })
     await this.frames()
+    this.readyToTap = sleep(doubleTapMs)
   }
 }
