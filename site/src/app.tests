@@ -1,9 +1,9 @@
-import test_tabs { BoundingBox, BrowserTab, becomes_true, css, open_blank_tab, wait }
+import test_tabs { BoundingBox, BrowserTab, css, open_blank_tab, wait }
 import ./rules/board { Board }
 import ./rules/money { Pair }
 import ./rules/people { Villager }
 import ./stage/plan
-import ./visits { caption, ink_at, rates, visit, watch_until }
+import ./visits { caption, hurry_to, ink_at, rates, visit, watch_until }
 import ./words/amounts
 import ./words/strip
 import ./words/travels
@@ -58,8 +58,7 @@ test "it starts paused for someone who asks for less motion" {
 test "hurrying stops at the dawn of the chosen day" {
   set_time_limit(120s)
   tab = visit()
-  tab.click("Hatching Day")
-  expect becomes_true(20s, () => tab.texts(css("[aria-current]")) == ["Hatching Day"])
+  hurry_to(tab, "Hatching Day", within: 20s)
   wait(2s)
   expect caption(tab) == "Hatching Day. The hens lay 14 eggs."
 }
@@ -68,11 +67,7 @@ test "after hurrying for nearly two years, the page agrees with the same village
   set_time_limit(5m)
   tab = visit()
   tab.click("Follow the cherry circle button with 2 holes")
-  for feast in ["Lantern Night", "Deep Snow"] {
-    tab.click(feast)
-    expect becomes_true(3m, () => tab.texts(css("[aria-current]")) == [feast])
-  }
-
+  for feast in ["Lantern Night", "Deep Snow"] { hurry_to(tab, feast) }
   tab.click("Pause")
   var village = Village(4)
   while village.homes.day < 14 { village.step() }
@@ -132,10 +127,9 @@ fn bowls_drawn(tab: BrowserTab) -> List<Villager> {
   })
 }
 
-fn hurry_to(tab: BrowserTab, feast: Str) {
+fn pause_at_dawn(tab: BrowserTab, feast: Str) {
   tab.click("1x")
-  tab.click(feast)
-  expect becomes_true(3m, () => tab.texts(css("[aria-current]")) == [feast])
+  hurry_to(tab, feast)
   wait(1500ms)
   tab.click("Pause")
 }
@@ -145,25 +139,25 @@ test "the first village's oats and hunger show in the picture, on the sheets and
   tab = visit()
   tab.click("Wren")
   expect tab.texts(css(".larder")) == ["Has 0 sacks of oats."]
-  hurry_to(tab, "First Frost")
+  pause_at_dawn(tab, "First Frost")
   expect sacks_drawn(tab) == [:hattie, :mungo, :wren, :gran] and bowls_drawn(tab).is_empty()
   expect tab.texts(css(".larder")) == ["Has 1 sack of oats. Has missed 0 suppers this winter."]
-  hurry_to(tab, "Deep Snow")
+  pause_at_dawn(tab, "Deep Snow")
   expect sacks_drawn(tab) == [:hattie, :mungo, :gran]
   tab.click("The books")
   expect tab.texts(css(".sums dd"))[3] == "3 by houses + 1 eaten + 0 sown = 4 brought in"
   expect tab.is_visible("No winter has finished yet.")
   tab.click("Close")
-  hurry_to(tab, "The Thaw")
+  pause_at_dawn(tab, "The Thaw")
   expect caption(tab).ends_with("The village sows the 3 sacks of oats left over.")
   tab.click("The books")
   expect tab.texts(css(".sums dd"))[3] == "0 by houses + 1 eaten + 3 sown = 4 brought in"
   tab.click("Close")
 
-  hurry_to(tab, "Lantern Night")
+  pause_at_dawn(tab, "Lantern Night")
   expect bowls_drawn(tab) == [:wren, :gran, :alder]
   expect tab.texts(css(".larder")) == ["Has 0 sacks of oats. Has missed 1 supper this winter."]
-  hurry_to(tab, "The Thaw")
+  pause_at_dawn(tab, "The Thaw")
   expect bowls_drawn(tab).is_empty()
   tab.click("The books")
   expect tab.texts(css(".winters > *")) == [

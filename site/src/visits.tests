@@ -14,6 +14,8 @@ pub fn caption(tab: BrowserTab) -> Text { tab.texts(css(".caption")).join("") }
 
 pub fn rates(tab: BrowserTab) -> List<Text> { tab.texts(css(".rate")) }
 
+pub fn today(tab: BrowserTab) -> Text { tab.texts(css("[aria-current]")).join("") }
+
 // Plays on until the caption has these words in it, and pauses there.
 pub fn watch_until(tab: BrowserTab, words: Str) {
   tab.click("5x")
@@ -21,10 +23,27 @@ pub fn watch_until(tab: BrowserTab, words: Str) {
   tab.click("Pause")
 }
 
+// Clicks a day, and plays on until its dawn.
+pub fn hurry_to(tab: BrowserTab, feast: Str, within: Duration = 3m) {
+  tab.click(feast)
+  expect becomes_true(within, () => today(tab) == feast)
+}
+
+// The screen's pixels for each unit of the plan, which is 1200 across.
+pub fn plan_scale(tab: BrowserTab) -> F64 { tab.bounding_box(css("#village")).width / 1200.0 }
+
 // The color of the village's canvas, at a point of the plan.
 pub fn ink_at(tab: BrowserTab, x: F64, y: F64) -> TestColor {
-  scale = tab.bounding_box(css("#village")).width / 1200.0
+  scale = plan_scale(tab)
   tab.color_at(css("#village"), x * scale, y * scale)
+}
+
+// Clicks whatever is at a point of the plan.
+pub fn click_at(tab: BrowserTab, spot: Point) {
+  scale = plan_scale(tab)
+  tab.point_at(css(".paper"), spot.x * scale, spot.y * scale)
+  tab.pointer_down()
+  tab.pointer_up()
 }
 
 // Whether the orange jaw and the teal one are both inked this many degrees from shut, give or take

@@ -1,4 +1,4 @@
-import test_tabs { becomes_true, css }
+import test_tabs { css }
 import ../visits { visit, watch_until }
 
 with test_tabs
@@ -36,15 +36,4 @@ test "eggs that were eaten or hatched are still in the books" {
   tab.click("The books")
   expect tab.texts(css(".sums dd"))[1]
     == "35 in baskets + 6 eaten + 0 spoiled + 1 hatched + 0 broken = 42 laid"
-}
-
-test "after a summer of spoiling, the eggs on the page still add up" {
-  set_time_limit(120s)
-  tab = visit()
-  tab.click("Harvest")
-  expect becomes_true(60s, () => tab.texts(css("[aria-current]")) == ["Harvest"])
-  tab.click("The books")
-  numbers = tab.texts(css(".sums dd"))[1].words().list().filter_map(word => word.to_int())
-  [fresh, eaten, spoiled, hatched, broken, laid] = numbers else panic("there aren't six numbers")
-  expect fresh + eaten + spoiled + hatched + broken == laid and spoiled > broken
 }

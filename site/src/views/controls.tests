@@ -1,11 +1,9 @@
 import test_tabs { BoundingBox, BrowserTab, becomes_true, css, wait }
 import ../rules/village { Village }
-import ../visits { caption, rates, visit, watch_until }
+import ../visits { caption, rates, today, visit, watch_until }
 import ../words/narrator
 
 with test_tabs
-
-fn today(tab: BrowserTab) -> Text { tab.texts(css("[aria-current]")).join("") }
 
 // Presses Next, and lets the scene finish.
 fn step(tab: BrowserTab) {

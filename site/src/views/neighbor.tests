@@ -3,7 +3,7 @@ import ../point { Point }
 import ../stage/cast
 import ../stage/show { Show }
 import ../stage/sight { whole_village }
-import ../visits { caption, visit, watch_until }
+import ../visits { caption, click_at, plan_scale, visit, watch_until }
 
 with test_tabs
 
@@ -48,10 +48,7 @@ test "Pip's card counts her winnings, and offers no meddling" {
 test "pressing on somebody in the lane calls on them" {
   tab = visit()
   wait(2s)
-  scale = tab.bounding_box(css("#village")).width / 1200.0
-  tab.point_at(css("#village"), 865.0 * scale, 660.0 * scale)
-  tab.pointer_down()
-  tab.pointer_up()
+  click_at(tab, Point(865, 660))
   expect tab.is_visible("Gran, who remembers everything")
 }
 
@@ -61,7 +58,6 @@ test "wherever somebody stands on the first day, a click on any part of them cal
   tab = visit()
   for control in ["5x", "Pause"] { tab.click(control) }
   tab.resize(390, 750)
-  scale = tab.bounding_box(css("#village")).width / 1200.0
   for _ in 0..29 {
     tab.click("Next")
     expect becomes_true(3s, () => tab.is_visible("Play"))
@@ -74,10 +70,7 @@ test "wherever somebody stands on the first day, a click on any part of them cal
       // These are between the boots, at a corner of the hem and on the hat.
       for (right, up) in [(0.0, 3.0), (-17.0, 19.0), (0.0, 90.0)] {
         tab.click(if actor.who == :hattie { "Bram" } else { "Hattie" })
-        spot = actor.at.moved(right * size, -up * size)
-        tab.point_at(css(".paper"), spot.x * scale, spot.y * scale)
-        tab.pointer_down()
-        tab.pointer_up()
+        click_at(tab, actor.at.moved(right * size, -up * size))
         expect tab.count(css(".comic")) == 0
         expect tab.texts(css(".names [aria-pressed=true]")) == [actor.who.title]
         wait(500ms)
@@ -91,7 +84,7 @@ test "wherever somebody stands on the first day, a click on any part of them cal
 test "after a press on somebody, a card still opens by mouse, finger and keyboard" {
   tab = visit()
   wait(1s)
-  scale = tab.bounding_box(css("#village")).width / 1200.0
+  scale = plan_scale(tab)
   tab.finger_down(css(".paper"), 985.0 * scale, 552.0 * scale)
   tab.finger_up()
   expect tab.has_text(css(".neighbor h2"), "Wren")

@@ -4,7 +4,7 @@ import ../rules/money { Pair }
 import ../rules/people { Villager }
 import ../stage/jaws
 import ../stage/plan
-import ../visits { caption, has_jaws_at, ink_at, rates, visit, watch_until }
+import ../visits { caption, has_jaws_at, hurry_to, ink_at, plan_scale, rates, visit, watch_until }
 
 with test_tabs
 
@@ -49,7 +49,7 @@ test "on a phone that's held sideways, no rate is set by a swap below the edge o
 // Whether a host and their visitor would both be inside the picture's frame and the window.
 fn is_door_in_view(tab: BrowserTab, host: Villager, window: BoundingBox) -> Bool {
   (canvas, picture) = (tab.bounding_box(css("#village")), tab.bounding_box(css(".picture")))
-  (waist, scale) = (plan.doorstep(host).moved(0, -40), canvas.width / 1200.0)
+  (waist, scale) = (plan.doorstep(host).moved(0, -40), plan_scale(tab))
   [waist, waist.moved(plan.inward(waist) * 108.0, 0)].all(spot => {
     (x, y) = (canvas.x + spot.x * scale, canvas.y + spot.y * scale)
     pixel = BoundingBox { x, y, width: 1, height: 1 }
@@ -214,8 +214,8 @@ test "on a phone, the cards have large print, and all of each can be tapped" {
     expect black_along(tab, Point(left, 642), Point(left + 34.0, 642)).has(true) == is_large
   }
 
-  scale = tab.bounding_box(css("#village")).width / 1200.0
-  expect (tab.bounding_box("Why so many eggs to the favor?").width > 270.0 * scale) == is_large
+  card = tab.bounding_box("Why so many eggs to the favor?")
+  expect (card.width > 270.0 * plan_scale(tab)) == is_large
 }
 
 test "night dims the grass, and not the triangle or its cards" {
@@ -280,10 +280,7 @@ fn label_spots(who: Villager) -> List<Point> {
 test "in the second Lantern Night's blizzard, no flake rubs out any of a name or a count" {
   set_time_limit(10m)
   tab = visit()
-  for feast in ["Lantern Night", "Deep Snow", "Lantern Night"] {
-    tab.click(feast)
-    expect becomes_true(3m, () => tab.texts(css("[aria-current]")) == [feast])
-  }
+  for feast in ["Lantern Night", "Deep Snow", "Lantern Night"] { hurry_to(tab, feast) }
 
   // In the day's first news, everyone stands still.
   tab.click("Next")
