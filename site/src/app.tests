@@ -2,6 +2,7 @@ import test_tabs { BoundingBox, BrowserTab, css, open_blank_tab, wait }
 import ./rules/board { Board }
 import ./rules/money { Pair }
 import ./rules/people { Villager }
+import ./rules/samples { first_village }
 import ./stage/plan
 import ./visits { caption, hurry_to, ink_at, rates, visit, watch_until }
 import ./words/amounts
@@ -69,7 +70,7 @@ test "after hurrying for nearly two years, the page agrees with the same village
   tab.click("Follow the cherry circle button with 2 holes")
   for feast in ["Lantern Night", "Deep Snow"] { hurry_to(tab, feast) }
   tab.click("Pause")
-  var village = Village(4)
+  var village = first_village()
   while village.homes.day < 14 { village.step() }
   expect caption(tab) == narrator.caption(village)
   expect rates(tab) == Pair.all.map(pair => amounts.rate(pair, village.board.rate(pair)))

@@ -5,7 +5,7 @@ import ./rules/fortune { Meddle }
 import ./rules/happenings { Happening }
 import ./rules/money { Pair }
 import ./rules/people { Villager }
-import ./rules/village { Village }
+import ./rules/village { Village, first_seed }
 import ./stage/show { Show }
 import ./stage/sight { Sight }
 
@@ -18,8 +18,6 @@ pub table Pace | label: Str | factor: F64 {
 // Something that covers the village. The village waits until it's closed.
 pub type Overlay = comic(Pair) | books | question
 
-// Everyone's first visit is to this village, whose first day is a good one for Pip.
-const first_seed = 4
 const hurrying_factor = 24.0
 
 pub var show = Show(first_seed)

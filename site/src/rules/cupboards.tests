@@ -1,5 +1,5 @@
-import ./samples { play }
-import ./village { Village, arrange, before_supper }
+import ./samples { before_supper, homes_with, play }
+import ./village { Village }
 import ../words/narrator
 import ../words/strip
 
@@ -20,12 +20,10 @@ fn bare(name: Str) -> Text {
 
 test "an egg costs the chalked rate rounded up, or half as much again below 14 eggs" {
   (hatties, price) = each((8, 2), (7, 3))
-  var village = before_supper([hatties, 0, 1, 3, 0, 1, 1], four_eggs_cost: 7)
-  arrange(edit village, (edit homes) => {
-    homes.goods.favors.pay(:gran, :wren)
-    _ = homes.oats.bring_in(edit homes.goods.favors, :wren)
-  })
-
+  var homes = homes_with([hatties, 0, 1, 3, 0, 1, 1])
+  homes.goods.favors.pay(:gran, :wren)
+  _ = homes.oats.bring_in(edit homes.goods.favors, :wren)
+  var village = before_supper(homes, four_eggs_cost: 7)
   expect tell_until(edit village, "to bed") == [
     bare("Bram"),
     "Bram gives Hattie {price} buttons for 1 egg. The rate rises from 1¾ to {price} buttons to the egg.",
@@ -35,10 +33,11 @@ test "an egg costs the chalked rate rounded up, or half as much again below 14 e
 }
 
 // There are six eggs between seven people, and Wren has 4 buttons.
-fn lean_evening(seed: Int = 1) -> Village {
-  var village = before_supper([2, 0, 1, 2, 0, 1, 0], seed: seed)
-  arrange(edit village, (edit homes) => homes.move_buttons(6, :pocket(:wren), :pocket(:pip), :gift))
-  village
+fn lean_evening(seed: Int = 1, hungry: [Villager] = []) -> Village {
+  var homes = homes_with([2, 0, 1, 2, 0, 1, 0])
+  homes.move_buttons(6, :pocket(:wren), :pocket(:pip), :gift)
+  homes.winter.hungry.extend(hungry)
+  before_supper(homes, seed: seed)
 }
 
 test "a short pocket pays with a favor, nobody sells a last egg, and Pip stays in" {
@@ -57,8 +56,7 @@ test "a short pocket pays with a favor, nobody sells a last egg, and Pip stays i
 }
 
 test "last night's hungry go first, and are hungry until they've eaten" {
-  var village = lean_evening()
-  arrange(edit village, (edit homes) => homes.winter.hungry.push(:alder))
+  var village = lean_evening(hungry: [:alder])
   told = tell_until(edit village, "Wren finds nobody")
   expect told[1].starts_with("Alder gives Hattie 3 buttons for 1 egg.")
   expect told[3].starts_with("Bram gives Mungo 5 buttons for 1 egg.")
@@ -98,7 +96,7 @@ test "a hen that's lent at supper is too late for that night" {
 }
 
 test "after a snip, those with nothing go out once more, even if it's in vain" {
-  var village = before_supper([0, 0, 0, 0, 0, 0, 0])
+  var village = before_supper(homes_with([0, 0, 0, 0, 0, 0, 0]))
   _ = tell_until(edit village, "Alder finds nobody")
   village.meddle(:snip_coat, :gran)
   expect tell_until(edit village, "to bed").count(told => told.contains("finds nobody")) == 7

@@ -14,6 +14,9 @@ import ./people { Villager, grown_ups }
 import ./pip
 import ./winter { Winter }
 
+// Everyone's first visit is to this village, whose first day is a good one for Pip.
+pub const first_seed = 4
+
 pub type Scene =
   | dawn(laid: Int, sewn: Int, sacks_sown: Int)
   | news(Happening)

@@ -1,43 +1,15 @@
 import ./buttons { gross }
-import ./goods { Goods }
 import ./money { Good, Price }
 import ./people { grown_ups }
-import ./samples { opened_market, play, purchase }
+import ./samples { first_village, play, random_meddle }
 
-// A village with only supper left of its day, and 10 buttons in each grown-up's pocket. A favor is
-// 3 eggs or 6 buttons.
-pub fn before_supper(
-  baskets: [Int],
-  day: Int = 6,
-  four_eggs_cost: Int = 8,
-  seed: Int = 1,
-) -> Village {
-  var market = opened_market(), homes = Homes { day, goods: Goods(), hens: [] }
-  glut = Happening { day: 0, who: :bram, incident: :glut }
-  market.goods.eggs.lay(:bram, 4, 0)
-  market.settle(Deal { ..purchase(glut, :egg_in_buttons, 4, four_eggs_cost), is_buying: false })
-  for at, who in grown_ups {
-    homes.goods.eggs.lay(who, baskets[at], day)
-    homes.sew_up_to(who, 8)
-  }
-
-  Village {
-    homes,
-    board: market.board,
-    scene: :party,
-    agenda: evening_of(day),
-    rng: random.new(seed),
-  }
+// Skips to just before supper, with these homes and this board. Tests start from `before_supper` in
+// samples.tests. This part of it is here because no other file may write a village's fields.
+pub fn skip_to_supper(edit village: Village, homes: Homes, board: Board) {
+  plan = plan_day(feast_on(homes.day))
+  evening = plan[(plan.find(:supper) else panic("every day has a supper"))..]
+  village = Village { ..village, homes, board, scene: :party, agenda: evening }
 }
-
-fn evening_of(day: Int) -> List<Cue> {
-  plan = plan_day(feast_on(day))
-  plan[(plan.find(:supper) else panic("every day has a supper"))..]
-}
-
-pub fn skip_to_supper(edit village: Village) { village.agenda = evening_of(village.homes.day) }
-
-pub fn arrange(edit village: Village, change: fn(edit Homes)) { change(edit village.homes) }
 
 // Somebody who can't see the books, and notes down only what the scenes show.
 type Onlooker {
@@ -99,7 +71,8 @@ test "a meddler who never lets up can't break a deal or a lap" {
   var village = Village(each(0..3)), onlooker = Onlooker {}, rng = random.new(1)
   while village.homes.day < 16 {
     if rng.chance(0.3) {
-      village.meddle(Meddle.all[rng.below(2)], Villager.all[rng.below(8)])
+      (deed, who) = random_meddle(edit rng)
+      village.meddle(deed, who)
     }
 
     village.step()
@@ -126,9 +99,9 @@ test "meddling is told in the order that it was done, after the opening swaps" {
 test "whenever you meddle, it's told once, and before the next supper" {
   var village = Village(each(0..3)), rng = random.new(1), waiting = List<Happening>()
   while village.homes.day < 16 {
-    if rng.chance(0.2)
-        and village.meddle(Meddle.all[rng.below(2)], Villager.all[rng.below(8)]) is some(deed) {
-      waiting.push(deed)
+    if rng.chance(0.2) {
+      (deed, who) = random_meddle(edit rng)
+      if village.meddle(deed, who) is some(happening) { waiting.push(happening) }
     }
 
     village.step()
@@ -142,7 +115,7 @@ test "whenever you meddle, it's told once, and before the next supper" {
 }
 
 test "a coat that's snipped at night is still open when its owner finds out" {
-  var village = Village(4)
+  var village = first_village()
   while not (village.feast() == :first_frost and village.scene is :supper(_)) { village.step() }
   village.meddle(:snip_coat, :gran)
   while village.scene is not :news(_) { village.step() }
@@ -232,7 +205,7 @@ test "meddling brings Pip out again on the same day, if a lap would make two but
 }
 
 test "if your meddling brings a swap between her laps, Pip starts again from the new rates" {
-  var village = Village(4)
+  var village = first_village()
   while village.deal_on_stage()?.visitor != Villager.pip { village.step() }
   village.meddle(:lend_hen, :wren)
   while village.deal_on_stage()?.visitor != Villager.wren { village.step() }
@@ -242,7 +215,7 @@ test "if your meddling brings a swap between her laps, Pip starts again from the
 }
 
 test "if you interrupt Pip, she still counts the lap that she had already run" {
-  var village = Village(4)
+  var village = first_village()
   while village.deal_on_stage()?.visitor != Villager.pip { village.step() }
   pocket = village.homes.pocket(:pip)
   village.meddle(:lend_hen, :wren)
@@ -291,7 +264,7 @@ test "after ten years the rates are still sensible" {
 
 // Each is the day, who knocked, at whose door, what they gave and what they got.
 test "left alone, the first village makes these swaps up to its first Harvest night" {
-  var village = Village(4)
+  var village = first_village()
   while village.scene is not :yank(_) { village.step() }
   swaps = village.board.swaps.map(swap => {
     lots = [swap.deal.given(), swap.deal.got()].map(lot => "{lot.count}{lot.good.name[..1]}")

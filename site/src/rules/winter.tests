@@ -1,18 +1,17 @@
 import ./people { grown_ups }
-import ./samples { play }
-import ./village { Village, arrange, before_supper, skip_to_supper }
+import ./samples { before_supper, homes_with, play }
+import ./village { Village, skip_to_supper }
 import ../words/narrator { caption, reckoning }
 
 // Plays a day that has no market, up to its supper. Everyone has one egg, apart from the `eggless`.
 fn sup(edit village: Village, eggless: [Villager]) {
-  skip_to_supper(edit village)
-  arrange(edit village, (edit homes) => {
-    for who in grown_ups {
-      homes.goods.eggs.lose(who, homes.basket(who), :broken)
-      if not eggless.has(who) { homes.goods.eggs.lay(who, 1, homes.day) }
-    }
-  })
+  var homes = copy village.homes
+  for who in grown_ups {
+    homes.goods.eggs.lose(who, homes.basket(who), :broken)
+    if not eggless.has(who) { homes.goods.eggs.lay(who, 1, homes.day) }
+  }
 
+  skip_to_supper(edit village, homes, copy village.board)
   while village.scene is not :supper(_) { village.step() }
 }
 
@@ -21,13 +20,9 @@ fn sleep_until_dawn(edit village: Village) {
 }
 
 test "four favors become four sacks, of which one is eaten and three are sown" {
-  var village = before_supper([1, 1, 1, 1, 1, 1, 1], day: 4)
-  arrange(edit village, (edit homes) => {
-    for holder in [Villager.mungo, :hattie, :mungo, :mungo] {
-      homes.goods.favors.pay(:bram, holder)
-    }
-  })
-
+  var homes = homes_with([1, 1, 1, 1, 1, 1, 1], day: 4)
+  for holder in [Villager.mungo, :hattie, :mungo, :mungo] { homes.goods.favors.pay(:bram, holder) }
+  var village = before_supper(homes)
   sleep_until_dawn(edit village)
   expect grown_ups.map(who => village.homes.oats.count(who)) == [1, 0, 0, 3, 0, 0, 0]
   expect village.homes.goods.favors.strings.is_empty()
@@ -45,7 +40,7 @@ test "four favors become four sacks, of which one is eaten and three are sown" {
 }
 
 test "the closing scene counts the missed suppers and the cold days' hens, and the books keep it" {
-  var village = before_supper([1, 1, 1, 1, 1, 1, 1], day: 4)
+  var village = before_supper(homes_with([1, 1, 1, 1, 1, 1, 1], day: 4))
   village.meddle(:lend_hen, :gran)
   nights: List<List<Villager>> = [[:wren], [], [:wren, :alder]]
   for eggless in nights {
@@ -66,7 +61,7 @@ test "the closing scene counts the missed suppers and the cold days' hens, and t
 }
 
 test "a hen that's lent during the closing scene counts for that winter, and not the next" {
-  var village = before_supper([1, 1, 1, 1, 1, 1, 1], day: 7)
+  var village = before_supper(homes_with([1, 1, 1, 1, 1, 1, 1], day: 7))
   while village.scene != :winter_ends { village.step() }
   village.meddle(:lend_hen, :gran)
   expect caption(village).contains("You lent 1 hen")

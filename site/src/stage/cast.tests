@@ -1,4 +1,5 @@
 import ./sight { whole_village }
+import ../rules/village { first_seed }
 
 test "all through every swap, both parties are out of doors and face to face" {
   var show = Show(each(1, 2))
@@ -26,7 +27,7 @@ test "on harvest night, only a string's two ends are out of bed" {
 }
 
 test "the hungry look it at dawn and in the dance, and nobody else ever does" {
-  var show = Show(4), times_hungry = 0
+  var show = Show(first_seed), times_hungry = 0
   while show.village.homes.day < 17 {
     show.advance(10.0, whole_village)
     for actor in actors(show) {

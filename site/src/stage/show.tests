@@ -1,5 +1,7 @@
 import random
 import ../rules/money { Pair }
+import ../rules/samples { random_meddle }
+import ../rules/village { first_seed }
 import ../words/amounts
 import ../words/narrator { caption }
 
@@ -14,7 +16,7 @@ fn step(edit show: Show, times: Int = 1) {
 }
 
 fn after_presses(presses: Int) -> Village {
-  var show = Show(4)
+  var show = Show(first_seed)
   step(edit show, times: presses)
   show.village
 }
@@ -33,7 +35,7 @@ test "the first village's first day takes 34 presses, and shows which deal shut 
 }
 
 test "a scene that's asked for begins at once, runs its length, and stays up until you run on" {
-  var show = Show(4)
+  var show = Show(first_seed)
   show.advance(1.0, whole_village)
   show.ask_for_scene()
   show.advance(0.01, whole_village)
@@ -48,7 +50,7 @@ test "a scene that's asked for begins at once, runs its length, and stays up unt
 }
 
 test "presses wait for a haggle that can't be seen, and then all count, a frame for each" {
-  var show = Show(4)
+  var show = Show(first_seed)
   for _ in 0..5 { show.ask_for_scene() }
   for _ in 0..10 { show.advance(1.0, just_the_sky) }
   expect show.village.scene == after_presses(1).scene and not show.is_at_rest()
@@ -60,7 +62,7 @@ test "presses wait for a haggle that can't be seen, and then all count, a frame 
 }
 
 test "a swap that has been made doesn't hold up a press when you look away" {
-  var show = Show(4)
+  var show = Show(first_seed)
   step(edit show, times: 6)
   expect show.deal_outside(just_the_sky) is not none
   show.ask_for_scene()
@@ -69,7 +71,7 @@ test "a swap that has been made doesn't hold up a press when you look away" {
 }
 
 test "a hen that's lent between presses saves Alder's supper" {
-  var show = Show(4)
+  var show = Show(first_seed)
   while show.village.homes.day < 14 or not caption(show.village).starts_with("Alder finds nobody") {
     show.advance(10.0, whole_village)
   }
@@ -99,7 +101,7 @@ test "however you press, play, meddle and look away, the story is the one that y
         is_playing = true
       }
       5 => {
-        (deed, who) = (Meddle.all[rng.below(2)], Villager.all[rng.below(8)])
+        (deed, who) = random_meddle(edit rng)
         expect stepped.meddle(deed, who) == watched.meddle(deed, who)
       }
       else => {}

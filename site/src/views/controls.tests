@@ -1,5 +1,5 @@
 import test_tabs { BoundingBox, BrowserTab, becomes_true, css, wait }
-import ../rules/village { Village }
+import ../rules/samples { first_village }
 import ../visits { caption, rates, today, visit, watch_until }
 import ../words/narrator
 
@@ -67,7 +67,7 @@ test "a pace or a day carries on after Next, whether or not its scene has finish
 
 test "Next ends a hurry, and Play then goes on at 1x" {
   set_time_limit(120s)
-  var village = Village(4)
+  var village = first_village()
   while village.homes.day == 0 { village.step() }
   tab = visit()
   tab.click("Harvest")
@@ -197,7 +197,7 @@ fn cut_off(tab: BrowserTab, width: Int, height: Int) -> List<Text> {
 test "on a sideways phone, one scroll is enough for 29 taps of Next to show a scene each" {
   set_time_limit(5m)
   (width, height) = each((844, 390), (750, 342), (667, 375))
-  var village = Village(4)
+  var village = first_village()
   tab = visit()
   for control in ["5x", "Pause"] { tab.click(control) }
   tab.resize(width, height)

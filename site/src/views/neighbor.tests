@@ -1,5 +1,6 @@
 import test_tabs { becomes_true, css, wait }
 import ../point { Point }
+import ../rules/village { first_seed }
 import ../stage/cast
 import ../stage/show { Show }
 import ../stage/sight { whole_village }
@@ -54,7 +55,7 @@ test "pressing on somebody in the lane calls on them" {
 
 test "wherever somebody stands on the first day, a click on any part of them calls on them alone" {
   set_time_limit(5m)
-  var show = Show(4), tried = List<Point>()
+  var show = Show(first_seed), tried = List<Point>()
   tab = visit()
   for control in ["5x", "Pause"] { tab.click(control) }
   tab.resize(390, 750)

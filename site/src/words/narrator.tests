@@ -4,7 +4,7 @@ import ../rules/favors { Favors }
 import ../rules/happenings { Happening }
 import ../rules/people { Villager, grown_ups }
 import ../rules/pip
-import ../rules/samples { cake, leak, opened_market, play, purchase }
+import ../rules/samples { cake, first_village, leak, opened_market, play, purchase }
 
 test "a swap's caption says who gave what, and which way the rate went" {
   var market = opened_market()
@@ -70,7 +70,7 @@ test "fractions are blamed only for a price that's less than one coin from the c
 }
 
 test "on the first day, Alder doesn't say that he has seen Pip before" {
-  var village = Village(4)
+  var village = first_village()
   while village.deal_on_stage() is not some(Deal { visitor: :pip, host: :alder, .. }) {
     village.step()
   }
@@ -99,7 +99,7 @@ test "Pip is known at just the doors where she has dealt on that run, even if it
 }
 
 test "all through a lap, its caption gives the same three deals" {
-  var village = Village(4), captions = List<Text>()
+  var village = first_village(), captions = List<Text>()
   while village.scene != :pip_notices { village.step() }
   while village.scene is not :pip_rests(_) {
     village.step()
@@ -123,7 +123,7 @@ test "every scene of two years has a caption" {
 }
 
 test "when several baskets go off at once, the caption counts the neighbors' eggs too" {
-  var village = Village(4)
+  var village = first_village()
   while village.homes.goods.eggs.spoiled == 0 { village.step() }
   expect village.homes.goods.eggs.spoiled == 17
   expect caption(village)
@@ -131,7 +131,7 @@ test "when several baskets go off at once, the caption counts the neighbors' egg
 }
 
 test "the dawn's caption tells of buttons that were sewn on overnight" {
-  var village = Village(4)
+  var village = first_village()
   village.meddle(:snip_coat, :gran)
   while village.homes.day == 0 { village.step() }
   expect caption(village)
@@ -233,7 +233,7 @@ test "a yank's caption has the holder pulling, and the debtors out of bed" {
 }
 
 test "on the second Harvest night, Mungo's five debtors are listed with commas" {
-  var village = Village(4)
+  var village = first_village()
   while village.homes.day < 12 or not caption(village).starts_with("Mungo calls in") {
     village.step()
   }
@@ -268,13 +268,13 @@ test cold_supper {
 }
 
 test "the first cold supper has both eggs and porridge" {
-  var village = Village(4)
+  var village = first_village()
   while village.feast() != :first_frost or village.scene is not :supper(_) { village.step() }
   expect caption(village).contains("6 eggs and 1 bowl of porridge")
 }
 
 test "at the first Wedding, four baskets are empty, and nobody is hungry" {
-  var village = Village(4)
+  var village = first_village()
   while village.scene != :party { village.step() }
   expect grown_ups.count(who => village.homes.basket(who) == 0) == 4
   village.step()
@@ -282,15 +282,8 @@ test "at the first Wedding, four baskets are empty, and nobody is hungry" {
   expect village.homes.winter.hungry.is_empty()
 }
 
-// The first village, after this many presses of Next.
-fn pressed(times: Int) -> Village {
-  var village = Village(4)
-  for _ in 0..times { village.step() }
-  village
-}
-
 test "Pip keeps the credit for shutting the triangle when a later swap moves nothing" {
-  var village = pressed(183)
+  var village = first_village(presses: 183)
   village.meddle(:lend_hen, :hattie)
   for _ in 183..191 { village.step() }
   expect caption(village)
@@ -301,7 +294,7 @@ test "Pip keeps the credit for shutting the triangle when a later swap moves not
 }
 
 test "Pip doesn't get the credit when Mungo's swap shuts the triangle" {
-  var village = pressed(11)
+  var village = first_village(presses: 11)
   village.meddle(:lend_hen, :mungo)
   for _ in 11..19 { village.step() }
   expect caption(village).starts_with("Mungo gives Gran 4 eggs for a favor.")
@@ -310,7 +303,8 @@ test "Pip doesn't get the credit when Mungo's swap shuts the triangle" {
 }
 
 test "on the first Lantern Night, Pip doesn't squint until the day's first errand is over" {
-  expect caption(pressed(237)).starts_with("Lantern Night.") and pressed(237).homes.day == 7
-  expect caption(pressed(240)).starts_with("Odile gives Mungo")
-  expect caption(pressed(241)).starts_with("Pip squints")
+  expect caption(first_village(presses: 237)).starts_with("Lantern Night.")
+    and first_village(presses: 237).homes.day == 7
+  expect caption(first_village(presses: 240)).starts_with("Odile gives Mungo")
+  expect caption(first_village(presses: 241)).starts_with("Pip squints")
 }
