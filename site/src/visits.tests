@@ -23,6 +23,12 @@ pub fn watch_until(tab: BrowserTab, words: Str) {
   tab.click("Pause")
 }
 
+// Presses Next, and lets the last scene finish.
+pub fn press_next(tab: BrowserTab, times: Int = 1) {
+  for _ in 0..times { tab.click("Next") }
+  expect becomes_true(7s + 250ms * (times - 1), () => tab.is_visible("Play"))
+}
+
 // Clicks a day, and plays on until its dawn.
 pub fn hurry_to(tab: BrowserTab, feast: Str, within: Duration = 3m) {
   tab.click(feast)

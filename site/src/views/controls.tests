@@ -1,26 +1,20 @@
 import test_tabs { BoundingBox, BrowserTab, becomes_true, css, wait }
 import ../rules/samples { first_village }
-import ../visits { caption, rates, today, visit, watch_until }
+import ../visits { caption, press_next, rates, today, visit, watch_until }
 import ../words/narrator
 
 with test_tabs
-
-// Presses Next, and lets the scene finish.
-fn step(tab: BrowserTab) {
-  tab.click("Next")
-  expect becomes_true(7s, () => tab.is_visible("Play"))
-}
 
 test "Next plays a haggle and waits, and then plays its swap" {
   set_time_limit(120s)
   tab = visit()
   tab.click("Pause")
-  step(tab)
+  press_next(tab)
   expect caption(tab) == "Bram goes to haggle with Hattie."
   wait(10s)
   expect caption(tab) == "Bram goes to haggle with Hattie." and tab.is_visible("Play")
   expect rates(tab) == ["? buttons to the egg", "? eggs to the favor", "? buttons to the favor"]
-  step(tab)
+  press_next(tab)
   expect caption(tab).starts_with("Bram gives Hattie a favor for 3 eggs.")
   expect rates(tab) == ["? buttons to the egg", "3 eggs to the favor", "? buttons to the favor"]
 }
@@ -73,7 +67,7 @@ test "Next ends a hurry, and Play then goes on at 1x" {
   tab.click("Harvest")
   expect becomes_true(20s, () => today(tab) == "Hatching Day")
   expect caption(tab) == narrator.caption(village) and tab.texts(css(".awaited")) == ["Harvest"]
-  step(tab)
+  press_next(tab)
   village.step()
   expect caption(tab) == narrator.caption(village) and tab.count(css(".awaited")) == 0
   tab.click("Play")
@@ -81,6 +75,24 @@ test "Next ends a hurry, and Play then goes on at 1x" {
   village.step()
   expect caption(tab) == narrator.caption(village)
   expect becomes_true(2s, () => caption(tab) != narrator.caption(village))
+}
+
+test "a click on today leaves a pause alone, and calls off a hurry" {
+  set_time_limit(120s)
+  tab = visit()
+  for control in ["Pause", "The Thaw"] { tab.click(control) }
+  wait(4s)
+  expect tab.is_visible("Play") and caption(tab).starts_with("The square is blank.")
+  tab.click("Harvest")
+  expect tab.texts(css(".awaited")) == ["Harvest"]
+  tab.click("The Thaw")
+  expect tab.count(css(".awaited")) == 0
+
+  // At 1x, the first scene lasts two and a half seconds.
+  wait(2s)
+  expect tab.is_visible("Pause") and caption(tab).starts_with("The square is blank.")
+  wait(1s)
+  expect caption(tab) == "Bram goes to haggle with Hattie."
 }
 
 test "five presses between two frames go five scenes on, by mouse, finger and keyboard" {
@@ -97,7 +109,7 @@ test "between presses you can meddle, and open a strip or the books" {
   set_time_limit(120s)
   tab = visit()
   watch_until(tab, "Alder goes to haggle")
-  step(tab)
+  press_next(tab)
   tab.click("Lend a hen")
   for opener in ["The books", "Why so many buttons to the egg?"] {
     tab.click(opener)
@@ -106,7 +118,7 @@ test "between presses you can meddle, and open a strip or the books" {
 
   wait(5s)
   expect caption(tab).starts_with("Alder gives Gran")
-  step(tab)
+  press_next(tab)
   expect caption(tab).starts_with("You lend Hattie a hen")
 }
 
@@ -177,6 +189,15 @@ test "on a phone, Next is beside Pause, and in the window" {
   (pause, next) = (tab.bounding_box("Pause"), tab.bounding_box("Next"))
   expect next.y == pause.y and 0.0 < next.x - (pause.x + pause.width) < 8.0
   expect next.y + next.height < 750.0 and not tab.overflows_horizontally(css("html, .next"))
+}
+
+test "the caption goes beside the village from 560 pixels wide, and up to 500 high" {
+  (width, height, is_beside) = each((560, 500, true), (559, 500, false), (560, 501, false))
+  tab = visit()
+  tab.resize(width, height)
+  (village, words) = (tab.bounding_box(css("#village")), tab.bounding_box(css(".caption")))
+  expect (words.x >= village.x + village.width) == is_beside
+  expect (words.y >= village.y + village.height) == not is_beside
 }
 
 // Scrolls the page just far enough down to show all of Next.

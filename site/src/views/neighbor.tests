@@ -4,7 +4,7 @@ import ../rules/village { first_seed }
 import ../stage/cast
 import ../stage/show { Show }
 import ../stage/sight { whole_village }
-import ../visits { caption, click_at, plan_scale, visit, watch_until }
+import ../visits { caption, click_at, plan_scale, press_next, visit, watch_until }
 
 with test_tabs
 
@@ -37,6 +37,29 @@ test "you run out of hens, and can't snip a coat twice" {
   expect tab.is_enabled("Snip the coat")
 }
 
+test "a toast tells of a hen, and goes after three seconds even while the village is paused" {
+  tab = visit()
+  for control in ["Pause", "Lend a hen"] { tab.click(control) }
+  news = "You lend Hattie a hen, who lays 5 eggs on the spot."
+  wait(2900ms)
+  expect tab.is_visible(news)
+  wait(200ms)
+  expect not tab.is_visible(news) and tab.is_visible("Play")
+}
+
+test "a snipped coat stays bare until its owner has buttons to mend it with" {
+  set_time_limit(120s)
+  tab = visit()
+  press_next(tab, times: 7)
+  for control in ["Odile", "Snip the coat"] { tab.click(control) }
+  press_next(tab, times: 37 - 7)
+  expect caption(tab) == "Hatching Day. The hens lay 14 eggs."
+  expect tab.texts(css(".row-label")) == ["Pocket: 0", "Coat: 0"]
+  press_next(tab, times: 74 - 37)
+  expect caption(tab) == "The Wedding. The hens lay 14 eggs. Last night's sewing took 2 buttons."
+  expect tab.texts(css(".row-label")) == ["Pocket: 20", "Coat: 2"]
+}
+
 test "Pip's card counts her winnings, and offers no meddling" {
   set_time_limit(120s)
   tab = visit()
@@ -51,6 +74,16 @@ test "pressing on somebody in the lane calls on them" {
   wait(2s)
   click_at(tab, Point(865, 660))
   expect tab.is_visible("Gran, who remembers everything")
+}
+
+test "on bare ground, a click that's near enough to somebody calls on them" {
+  tab = visit()
+  tab.click("Pause")
+  wait(500ms)
+  for (x, sheet) in [(805.0, "Hattie"), (822.0, "Gran")] {
+    click_at(tab, Point(x, 655))
+    expect tab.texts(css(".names [aria-pressed=true]")) == [sheet]
+  }
 }
 
 test "wherever somebody stands on the first day, a click on any part of them calls on them alone" {

@@ -2,9 +2,13 @@ import test_tabs { BoundingBox, BrowserTab, becomes_true, css, wait }
 import ../point { Point }
 import ../rules/money { Pair }
 import ../rules/people { Villager }
+import ../rules/samples { first_village }
+import ../stage/cast
 import ../stage/jaws
 import ../stage/plan
-import ../visits { caption, has_jaws_at, hurry_to, ink_at, plan_scale, rates, visit, watch_until }
+import ../visits {
+  caption, has_jaws_at, hurry_to, ink_at, plan_scale, press_next, rates, visit, watch_until,
+}
 
 with test_tabs
 
@@ -268,6 +272,27 @@ test "a lent hen changes the egg count under a house, and not the button count" 
 fn is_black(tab: BrowserTab, spot: Point) -> Bool {
   ink = ink_at(tab, spot.x, spot.y)
   ink.r + ink.g + ink.b < 300
+}
+
+test "Pip's winnings bring her sunglasses, and then a crown as well" {
+  set_time_limit(5m)
+  tab = visit()
+  tab.click("Pip")
+  var pressed = 0
+  for (presses, made, has_sunglasses, has_crown) in [
+    (169, 17, false, false), (170, 21, true, false), (297, 44, true, false), (298, 46, true, true),
+  ] {
+    press_next(tab, times: presses - pressed)
+    pressed = presses
+    expect tab.has_text(css(".winnings"), "Has made {made} buttons")
+
+    // These look just under her eyes, and just over her hair.
+    feet = cast.mark(first_village(presses: presses), :pip)
+    cheeks = black_along(tab, feet.moved(-9, -57), feet.moved(9, -57))
+    ink = ink_at(tab, feet.x, feet.y - 78.0)
+    expect (cheeks.count(is_inked => is_inked) >= 8) == has_sunglasses
+    expect (ink.r > 220 and ink.g > 190 and ink.b < 120) == has_crown
+  }
 }
 
 // Points in a slice through somebody's name, and through the counts under their house.

@@ -114,6 +114,15 @@ test "all through a lap, its caption gives the same three deals" {
   ]
 }
 
+fn caption_after(presses: Int) -> Text { caption(first_village(presses: presses)) }
+
+test caption_after {
+  95  => "The scarecrows are married, and everybody dances."
+  270 => "It's the longest night, and the whole village carries lanterns round the square."
+  447 => "A cruel frost! Bram sews 8 buttons on his coat, and the village sews 48 in all."
+  476 => "Wren can't find a deal. No swap, so no rate moves."
+}
+
 test "every scene of two years has a caption" {
   var village = Village(each(0..3))
   while village.homes.day < 16 {
