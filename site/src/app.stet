@@ -15,12 +15,13 @@ import ./views/keepsake { Keepsake }
 import ./views/neighbor { Neighbor }
 import ./views/notices { Notices }
 import ./views/picture { Picture }
+import ./views/projector
 import ./views/rates { Rates }
 import ./words/narrator
 
 // No handler can move the story on. Only the picture's own frames do.
 claim never uses Village.step except [theater.tick]
-claim never uses theater.tick except [picture.play]
+claim never uses theater.tick except [projector.play]
 
 // Nothing is shown but by code that draws it again after the browser's graphics restart.
 claim never uses Marker.for_canvas except [easel.set_up, easel.keep_painted, picking.scrap]

@@ -1,41 +1,27 @@
-// The canvas that the village is drawn on. Its frames are what move the village's clock.
+// The canvas that the village is drawn on, and what lies over it.
 import browser
 import extra/zoomable { Zoom, Zoomable }
 import widgets/toasts
-import ../art/easel { Easel }
-import ../art/frame
+import ./projector
+import ./screen
 import ../art/picking
-import ../lettering/nib
 import ../point { Point }
 import ../rules/money { Pair }
 import ../rules/people { Villager }
 import ../stage/cast
 import ../stage/jaws
 import ../stage/plan
-import ../stage/sight { Sight }
 import ../theater
 import ../words/amounts
 
-// A hidden tab gets no frames, so a long gap between two counts as a short one.
-const longest_frame_ms = 250.0
-
-// In a picture that's fewer pixels across than this, the cards' usual print is too small to read.
-const narrowest_for_small_print = 700.0
-
-// Two people face to face need a sixth of the picture's width, and a sixth of its height.
-const deals_across_picture = 6.0
-
 var zoom = Zoom.new()
-var is_large_print = false
-var is_pinched_too_far = false
+live is_large_print = screen.framing.is_large_print
+live is_pinched_too_far = screen.framing.is_pinched_too_far
 
 // Whether the latest press in the picture was on somebody, who comes before any house or card.
 var is_press_on_person = false
 
-// What could be seen of the village in the latest frame, if any of it could.
-var in_view: Sight? = none
-
-live unseen_deal = if @in_view is some(part) { theater.show.deal_outside(part) } else { none }
+live unseen_deal = theater.show.deal_outside(try screen.framing.in_view)
 
 // A village that stopped without a word would look broken.
 task point_out_unseen_deal {
@@ -56,19 +42,12 @@ task point_out_unseen_deal {
 // Each way, this shows the whole village if there's room, and otherwise centers the deal.
 fn show_waiting_deal() {
   @zoom = Zoom.new()
-  (across, down) = share_that_fits()
+  (across, down) = screen.measure().room_for_picture()
   document.element("div#picture").scroll_into_view(block: :nearest, inline: :nearest)
   document.element("div.waiting-deal").scroll_into_view(
     block: if down < 1.0 { :center } else { :nearest },
     inline: if across < 1.0 { :center } else { :nearest },
   )
-}
-
-// How much of the picture's width the screen has room for, and how much of its height.
-fn share_that_fits() -> (F64, F64) {
-  picture = document.element("div#picture")
-  screen = window.visual_viewport else panic("a page that's open has a viewport")
-  (screen.width / F64(picture.client_width), screen.height / F64(picture.client_height))
 }
 
 pub view Picture() {
@@ -86,7 +65,7 @@ pub view Picture() {
           role="img"
           aria-label="Eight houses round a square, with a triangle of rates in the middle"
           on.pointerdown={pick_passer_by(event)}
-          on.mount={await play(element)}
+          on.mount={await projector.play(element)}
         ></canvas>
         for who in Villager.all {
           <Hotspot
@@ -160,67 +139,5 @@ fn pick_passer_by(event: PointerEvent) {
   spot = spot_of(event)
   for actor in cast.actors(theater.show) {
     if actor.at.moved(0, -45).distance_to(spot) < 50.0 { theater.call_on(actor.who) }
-  }
-}
-
-fn play(canvas: HTMLCanvasElement) {
-  // The clock ticks only while the village is in sight, and is told just how much of it is.
-  claim before theater.tick(_, told) {
-    last part_on_screen(canvas) returned some(measured) and identical(told, measured)
-  }
-
-  // Each tick gets a frame of its own, on an easel that can be drawn on.
-  claim before theater.tick(_, _) { last Easel.get_ready returned true }
-  claim before theater.tick(_, _) {
-    after theater.tick(_, _) returned _ { frame.draw called and Window.next_frame called }
-  }
-
-  await load_handwriting()
-  var easel = Easel.for_canvas(canvas) else return
-  var last_frame = await Window.next_frame(), was_away = false
-  loop {
-    now = await Window.next_frame()
-    seconds = min(now - last_frame, longest_frame_ms) / 1000.0
-    last_frame = now
-    showing = part_on_screen(canvas)
-    @in_view = showing
-    (across, down) = share_that_fits()
-    @is_pinched_too_far = min(across, down) < 1.0 / deals_across_picture
-    if not easel.get_ready() {
-      was_away = true
-      continue
-    }
-
-    // The graphics may have taken a scene's only frame with them, so it gets another.
-    if not was_away and showing is some(part) { theater.tick(seconds, part) }
-    was_away = false
-    @is_large_print = canvas.get_bounding_client_rect().width < narrowest_for_small_print
-    marker = easel.start_frame(theater.show.village.homes.day)
-    frame.draw(marker, theater.show, theater.followed, @is_large_print)
-  }
-}
-
-// A browser that refuses the font still gets the village, in lettering of its own.
-fn load_handwriting() {
-  font = await FontFace("Felt", nib.font_file()).load() catch BrowserError(_) { return }
-  document.fonts.add(font)
-}
-
-// The canvas is clipped by the picture's frame, and then by the screen. That's the visual viewport,
-// which is smaller than the window if the whole page has been pinched.
-fn part_on_screen(canvas: HTMLCanvasElement) -> Sight? {
-  picture = canvas.closest(".picture") else panic("the canvas is inside the picture")
-  (box, paper) = (picture.get_bounding_client_rect(), canvas.get_bounding_client_rect())
-  screen = try window.visual_viewport
-  (left, top) = (max(box.left, screen.offset_left), max(box.top, screen.offset_top))
-  right = min(box.right, screen.offset_left + screen.width)
-  bottom = min(box.bottom, screen.offset_top + screen.height)
-  if left >= right or top >= bottom { return none }
-  scale = plan.width / paper.width
-  Sight {
-    left: (left - paper.left) * scale,
-    top: (top - paper.top) * scale,
-    right: (right - paper.left) * scale,
-    bottom: (bottom - paper.top) * scale,
   }
 }
