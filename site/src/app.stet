@@ -13,7 +13,7 @@ import ./views/comic { Comic }
 import ./views/controls { Calendar, Extras, Pacing }
 import ./views/keepsake { Keepsake }
 import ./views/neighbor { Neighbor }
-import ./views/notices { Notices }
+import ./views/notices { Toasts }
 import ./views/picture { Picture }
 import ./views/projector
 import ./views/rates { Rates }
@@ -51,7 +51,7 @@ view Page() {
     if theater.overlay is some(:comic(pair)) { <Comic pair={pair}/> }
     if theater.overlay is some(:books) { <Books/> }
     <dialog.ConfirmDialog/>
-    <Notices/>
+    <Toasts/>
     <tooltips.Tooltips/>
   </main>
 }

@@ -3,6 +3,7 @@ import math { pi, tau }
 import ./plan { doorstep, inward, round_the_square }
 import ./show { Show }
 import ../point { Point, ease, mix }
+import ../rules/deals { Deal }
 import ../rules/happenings { Incident }
 import ../rules/people { Villager }
 import ../rules/village { Village }
@@ -19,13 +20,14 @@ pub data Actor {
   gait: Gait = :standing,
 }
 
+// Where the feet of a deal's two people are, once they're face to face.
+pub data Meeting { host: Point, visitor: Point }
+
 const beside_the_triangle = Point(425, 632)
 
 // Where somebody has to be by the end of the village's scene.
 pub fn mark(village: Village, who: Villager) -> Point {
-  if village.deal_on_stage() is some(deal) and deal.visitor == who {
-    return face_to_face_with(deal.host)
-  }
+  if village.deal_on_stage() is some(deal) and deal.visitor == who { return meeting(deal).visitor }
 
   match village.scene {
     :supper(_) | :yank(_) => plan.door(who)
@@ -34,9 +36,13 @@ pub fn mark(village: Village, who: Villager) -> Point {
   }
 }
 
-pub fn face_to_face_with(host: Villager) -> Point {
-  doorstep(host).moved(inward(doorstep(host)) * 108.0, 6)
+pub fn meeting(deal: Deal) -> Meeting {
+  host = doorstep(deal.host)
+  Meeting { host, visitor: host.moved(inward(host) * 108.0, 6) }
 }
+
+// Halfway between the two, and halfway up them.
+pub fn Meeting.middle(self) -> Point { @host.toward(@visitor, 0.5).moved(0, -56) }
 
 pub fn hands(feet: Point) -> Point { feet.moved(0, -40) }
 

@@ -1,5 +1,5 @@
 // The village's scenes, played against a clock.
-import ./cast
+import ./cast { Meeting }
 import ./plan
 import ./sight { Sight, whole_village }
 import ../point { Point }
@@ -98,8 +98,8 @@ pub fn Show.deal_outside(self, in_view: Sight) -> Deal? {
   // A swap was in view when it was made, so it needn't hold up a scene that has been asked for.
   if @scenes_owed > 0 and @village.scene is :swap(_) { return none }
   deal = try @village.deal_on_stage()
-  places = [plan.doorstep(deal.host), cast.face_to_face_with(deal.host)]
-  if places.all(feet => in_view.takes_in(cast.hands(feet))) { none } else { deal }
+  Meeting { host, visitor } = cast.meeting(deal)
+  if [host, visitor].all(feet => in_view.takes_in(cast.hands(feet))) { none } else { deal }
 }
 
 pub fn Show.meddle(edit self, meddle: Meddle, who: Villager) -> Happening? {

@@ -1,7 +1,7 @@
 // The canvas that the village is drawn on, and what lies over it.
 import browser
 import extra/zoomable { Zoom, Zoomable }
-import widgets/toasts
+import ./notices { WaitingDeal }
 import ./projector
 import ./screen
 import ../art/picking
@@ -14,43 +14,14 @@ import ../stage/plan
 import ../theater
 import ../words/amounts
 
-var zoom = Zoom.new()
-live is_large_print = screen.framing.is_large_print
-live is_pinched_too_far = screen.framing.is_pinched_too_far
-
 // Whether the latest press in the picture was on somebody, who comes before any house or card.
 var is_press_on_person = false
 
-live unseen_deal = theater.show.deal_outside(try screen.framing.in_view)
-
-// A village that stopped without a word would look broken.
-task point_out_unseen_deal {
-  run while @unseen_deal is not none and not theater.is_paused and theater.overlay is none
-  restart on @unseen_deal, @is_pinched_too_far
-
-  deal = @unseen_deal else return
-  advice = if @is_pinched_too_far { " Pinch out to see them both." } else { "" }
-  words = "{deal.visitor.title} and {deal.host.title} are waiting for you to look.{advice}"
-  while await toasts.show_with_button(words, "Show me", duration: 0s) {
-    show_waiting_deal()
-
-    // This task is stopped as soon as a frame finds the deal in view.
-    for _ in 0..2 { _ = await Window.next_frame() }
-  }
-}
-
-// Each way, this shows the whole village if there's room, and otherwise centers the deal.
-fn show_waiting_deal() {
-  @zoom = Zoom.new()
-  (across, down) = screen.measure().room_for_picture()
-  document.element("div#picture").scroll_into_view(block: :nearest, inline: :nearest)
-  document.element("div.waiting-deal").scroll_into_view(
-    block: if down < 1.0 { :center } else { :nearest },
-    inline: if across < 1.0 { :center } else { :nearest },
-  )
-}
-
 pub view Picture() {
+  var zoom = Zoom.new()
+  live is_zoomed = @zoom.scale > 1.0
+  live is_large_print = screen.framing.is_large_print
+
   <div id="picture" class="picture">
     <Zoomable label="The village" zoom={edit @zoom} fills most={4.0}>
       <div
@@ -72,6 +43,7 @@ pub view Picture() {
             label="Call on {who.title}"
             middle={plan.house(who).moved(0, -48)}
             size={Point(140, 170)}
+            is_zoomed={@is_zoomed}
             on.press={theater.call_on(who)}
           />
         }
@@ -81,33 +53,25 @@ pub view Picture() {
             label="Why so many {amounts.units(pair, none)}?"
             middle={card.middle}
             size={card.size.moved(8, 10)}
+            is_zoomed={@is_zoomed}
             on.press={theater.open_overlay(:comic(pair))}
           />
         }
       </div>
     </Zoomable>
-
-    // Show me scrolls to this. It's where the two will be once the zoom is undone.
-    if @unseen_deal is some(deal) {
-      middle = plan.doorstep(deal.host).toward(cast.face_to_face_with(deal.host), 0.5).moved(0, -56)
-      <div
-        class="waiting-deal"
-        style.left="{middle.x / plan.width * 100.0}%"
-        style.top="{middle.y / plan.height * 100.0}%"
-      ></div>
-    }
+    <WaitingDeal zoom={edit @zoom}/>
   </div>
 }
 
 // A see-through button over part of the drawing, so that the keyboard can reach it too. Zooming may
 // put it outside the frame, so Tab then skips it for its twin beside the picture. A click by the
 // keyboard has a count of 0, and is never meant for somebody who's standing in front.
-view Hotspot(label: Str, middle: Point, size: Point, on.press) {
+view Hotspot(label: Str, middle: Point, size: Point, is_zoomed: Bool, on.press) {
   <button
     class="plain hotspot"
     aria-label={label}
     data-tip={label}
-    tabindex={if @zoom.scale > 1.0 { -1 } else { 0 }}
+    tabindex={if is_zoomed { -1 } else { 0 }}
     style.left="{middle.x / plan.width * 100.0}%"
     style.top="{middle.y / plan.height * 100.0}%"
     style.width="{size.x / plan.width * 100.0}%"
