@@ -1,5 +1,4 @@
-// Who is drawn at a point of the village. People lean, bounce, lie down and wear all sorts of hats,
-// so each is drawn again on a scrap of paper, and found by their ink.
+// Who is drawn at a point of the village, or near it.
 import browser
 import ./folk
 import ./frame
@@ -13,7 +12,13 @@ import ../stage/show { Show }
 const reach = 8
 const scrap_side = 2 * reach + 1
 
-// Of two whose ink is just as close, as where they overlap, it's the one in front.
+// A near miss is less than this far from somebody's middle, which is this high above their feet.
+const widest_miss = 50.0
+const middle_height = 45.0
+
+// People lean, bounce, lie down and wear all sorts of hats, so each is drawn again on a scrap of
+// paper, and found by their ink. Of two whose ink is just as close, as where they overlap, it's the
+// one in front.
 pub fn person_at(show: Show, spot: Point) -> Villager? {
   marker = try scrap()
   var found: Villager? = none, closest = F64(reach)
@@ -30,6 +35,12 @@ pub fn person_at(show: Show, spot: Point) -> Villager? {
   }
 
   found
+}
+
+// Of two who are both near enough, it's the one in front.
+pub fn person_near(show: Show, spot: Point) -> Villager? {
+  cast.actors(show)
+    .last_where(actor => actor.at.moved(0, -middle_height).distance_to(spot) < widest_miss)?.who
 }
 
 fn scrap() -> Marker? {

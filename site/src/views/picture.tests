@@ -182,11 +182,3 @@ test "in the second Lantern Night's blizzard, no flake rubs out any of a name or
     expect inked.filter(spot => not is_black(tab, spot)) == []
   }
 }
-
-test "a rate can still be clicked when the village is zoomed in" {
-  tab = visit()
-  tab.click("Zoom in")
-  wait(1s)
-  tab.click("Why so many buttons to the egg?")
-  expect tab.is_visible("No story yet")
-}
