@@ -170,7 +170,15 @@ pub fn profit(board: Board, since: Int = 0) -> Int {
   total
 }
 
-// Everyone that she has dealt with after the first `since` swaps.
-pub fn hosts(board: Board, since: Int) -> List<Villager> {
-  board.swaps[since..].filter(swap => swap.deal.visitor == :pip).map(swap => swap.deal.host)
+// One outing of hers, from leaving home to counting her takings, however often it's interrupted.
+pub type Run { swaps_before: Int }
+
+pub fn Run.new(board: Board) -> Run { Run { swaps_before: board.swaps.size } }
+
+pub fn Run.takings(self, board: Board) -> Int { profit(board, since: @swaps_before) }
+
+// Everyone that she has dealt with so far.
+pub fn Run.hosts(self, board: Board) -> List<Villager> {
+  hers = board.swaps[@swaps_before..].filter(swap => swap.deal.visitor == :pip)
+  hers.map(swap => swap.deal.host)
 }

@@ -39,12 +39,21 @@ type Cue =
   | errand(Happening)
   | supper_errand(Happening)
   | haggle(Deal)
-  | glance
-  | pip(Trip?)
+  | pip(Look)
   | party
   | supper
   | yank
   | winter_ends
+
+// The times at which Pip looks at the triangle. She runs once a day, unless you meddle.
+type Look =
+  // After each of the market's errands, until she has had the day's run, and after any meddling.
+  // She goes only if a lap would make two buttons.
+  | glance
+  // At the end of the market, unless she has run already. She goes for any gap at all.
+  | last_of_the_day
+  // While she's out, before each lap that she means to run.
+  | before_lap(Trip)
 
 pub type Village {
   pub readonly homes: Homes,
@@ -56,8 +65,8 @@ pub type Village {
   // The last few chance incidents, which would be dull to see again so soon.
   lately: List<Incident> = [],
 
-  // While Pip is out, how many swaps there had been when she left home.
-  pip_left_after: Int? = none,
+  // This is none while she's at home.
+  pips_run: pip.Run? = none,
 
   // Those who have found no egg for tonight's supper, since any meddling was last told.
   turned_away: List<Villager> = [],
@@ -84,7 +93,7 @@ fn opener(visitor: Villager, host: Villager, pair: Pair, is_buying: Bool = true)
 
 fn plan_day(feast: Feast) -> List<Cue> {
   news = Cue.incident(headline(feast))
-  market: List<Cue> = [:incident(:spoiled), :chance, :pip(none)]
+  market: List<Cue> = [:incident(:spoiled), :chance, :pip(:last_of_the_day)]
   match feast {
     :wedding => [news] + market + [:party, :supper, :dawn]
     :harvest => [news] + market + [:supper, :yank, :dawn]
@@ -130,13 +139,11 @@ pub fn Village.meddle(edit self, meddle: Meddle, who: Villager) -> ignorable Hap
 
   happening = try interfere(edit @homes, meddle, who)
   turn = @agenda.find_where(cue => can_wait(cue)) else @agenda.size
-  @agenda.replace_range(turn, turn, [:news(happening), :errand(happening), :glance])
+  @agenda.replace_range(turn, turn, [:news(happening), :errand(happening), :pip(:glance)])
   happening
 }
 
-fn can_wait(cue: Cue) -> Bool {
-  cue is :incident(_) | :chance | :glance | :pip(_) | :party | :supper
-}
+fn can_wait(cue: Cue) -> Bool { cue is :incident(_) | :chance | :pip(_) | :party | :supper }
 
 // The meddling whose story hasn't been told yet.
 pub fn Village.untold(self) -> List<Happening> {
@@ -193,8 +200,7 @@ fn Village.play(edit self, cue: Cue) -> Scene? {
     :errand(happening) => @run_errand(happening)
     :supper_errand(happening) => @look_for_supper(happening)
     :haggle(deal) => Scene.haggle(deal)
-    :glance => @glance()
-    :pip(trip) => @send_pip(trip)
+    :pip(look) => @let_pip_look(look)
     :party => Scene.party
     :supper => @call_to_supper()
     :yank => @yank()
@@ -212,7 +218,7 @@ fn Village.wake(edit self) -> Scene {
 
 fn Village.suffer(edit self, incident: Incident) -> Scene? {
   happening = try befall(incident, edit @homes, edit @rng)
-  if @agenda.has(:pip(none)) { @agenda.insert(0, :glance) }
+  if @has_pip_yet_to_run() { @agenda.insert(0, :pip(:glance)) }
   @agenda.insert(0, :errand(happening))
   :news(happening)
 }
@@ -276,43 +282,55 @@ fn Village.shake_hands(edit self, deal: Deal) -> Scene {
   :swap(@board.swaps.size - 1)
 }
 
-// Pip runs once a day, unless you meddle. She leaves a narrow gap until evening, but a wide one
-// can't wait.
-fn Village.glance(edit self) -> Scene? {
-  if not pip.is_tempted(@board) { return none }
-  @agenda.retain(cue => cue is not :pip(_))
-  @send_pip(none)
-}
+// Her last look stays on the agenda until it's taken, or she goes out sooner.
+fn Village.has_pip_yet_to_run(self) -> Bool { @agenda.has(:pip(:last_of_the_day)) }
 
 // Whether she won't look at the board again before morning, unless you meddle.
 pub fn Village.is_pip_done(self) -> Bool {
-  @agenda.first_where(cue => cue is :glance | :pip(_) | :dawn) is some(:dawn)
+  @agenda.first_where(cue => cue is :pip(_) | :dawn) is some(:dawn)
 }
 
-// `so_far` is the lap that she's about to run, if she's already out. Should somebody else have
-// traded since her last one, she has to read the board again.
-fn Village.send_pip(edit self, so_far: Trip?) -> Scene? {
-  if so_far is some(trip) and @board.swaps.size == trip.first_swap() { return @start_lap(trip) }
+fn Village.let_pip_look(edit self, look: Look) -> Scene? {
+  match look {
+    :glance => if pip.is_tempted(@board) { @send_pip_early() } else { none }
+    :last_of_the_day => @send_pip()
 
+    // Should somebody else have traded since her last lap, she has to read the board again.
+    :before_lap(trip) => if @board.swaps.size == trip.first_swap() {
+      @start_lap(trip)
+    } else {
+      @send_pip()
+    }
+  }
+}
+
+// This takes the place of the day's run, and of any lap that she had in mind when you meddled.
+fn Village.send_pip_early(edit self) -> Scene? {
+  @agenda.retain(cue => cue is not :pip(:last_of_the_day | :before_lap(_)))
+  @send_pip()
+}
+
+// She reads the board, and goes round if the triangle is open. If she's out, it's the same run.
+fn Village.send_pip(edit self) -> Scene? {
   first_lap = pip.notice_gap(@board) else return @bring_pip_home()
-  if @pip_left_after is none { @pip_left_after = @board.swaps.size }
-  @agenda.insert(0, :pip(first_lap))
+  if @pips_run is none { @pips_run = pip.Run(@board) }
+  @agenda.insert(0, :pip(:before_lap(first_lap)))
   :pip_notices
-}
-
-// If she's out, she stops and counts her takings, however often she was interrupted.
-fn Village.bring_pip_home(edit self) -> Scene? {
-  left_after = try @pip_left_after.take()
-  :pip_rests(pip.profit(@board, since: left_after))
 }
 
 fn Village.start_lap(edit self, trip: Trip) -> Scene? {
   deals = pip.plan_lap(trip, @board, @homes.goods, edit @rng) else return @bring_pip_home()
-  next = Cue.pip(Trip { ..trip, lap: trip.lap + 1 })
-  met = pip.hosts(@board, since: @pip_left_after else panic("she's out on a run"))
+  next = Cue.pip(:before_lap(Trip { ..trip, lap: trip.lap + 1 }))
+  met = (@pips_run else panic("she's out on a run")).hosts(@board)
   knocks = deals.map(deal => Cue.haggle(Deal { ..deal, is_return_visit: met.has(deal.host) }))
   @agenda.replace_range(0, 0, knocks + [next])
   none
+}
+
+// If she's out, she stops and counts her takings.
+fn Village.bring_pip_home(edit self) -> Scene? {
+  run = try @pips_run.take()
+  :pip_rests(run.takings(@board))
 }
 
 // On harvest night, each holder in turn pulls in all their strings, and gets a sack for each.
