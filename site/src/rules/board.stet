@@ -70,6 +70,13 @@ pub fn Board.rates_after(self, count: Int) -> Rates? {
   }
 }
 
+// Whether a round trip would pay. With a rate still to be set, there's no triangle to be open.
+pub fn Board.is_open(self) -> Bool {
+  claim result == (@rates() is some(rates) and rates.gape() > 0)
+
+  @is_open_after(@swaps.size)
+}
+
 fn Board.is_open_after(self, count: Int) -> Bool { @rates_after(count)?.opening() is not none }
 
 // The latest deal that found the triangle open. If it's shut now, that's the one that shut it.

@@ -17,7 +17,7 @@ pub view Rates() {
         <small>"Why?"</small>
       </button>
     }
-    <p class="verdict" class.open={theater.show.village.board.rates()?.opening() is not none}>
+    <p class="verdict" class.open={theater.show.village.board.is_open()}>
       {narrator.verdict(theater.show.village)}
     </p>
   </section>

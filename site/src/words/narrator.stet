@@ -110,7 +110,7 @@ fn pips_day(board: Board, profit: Int) -> Text {
   // Nobody gets any while it's open.
   claim if board.rates()?.opening() is not none { result.starts_with("There aren't the goods") }
 
-  ending = if board.rates()?.opening() is not none {
+  ending = if board.is_open() {
     "There aren't the goods for a lap, so the triangle stays open."
   } else if board.last_made_while_open()?.reason is some(:round_trip(_)) {
     "Snap! That lap broke even, so the triangle is shut."
@@ -130,7 +130,7 @@ fn pips_day(board: Board, profit: Int) -> Text {
 // The words by the rates. A gap that Pip is leaving until tomorrow mustn't look overlooked.
 pub fn verdict(village: Village) -> Text {
   rates = village.board.rates()
-  is_left_open = rates?.opening() is not none and village.is_pip_done()
+  is_left_open = village.board.is_open() and village.is_pip_done()
   "{amounts.verdict(rates)}{if is_left_open { " Pip is done for the day." } else { "" }}"
 }
 
