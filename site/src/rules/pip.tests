@@ -1,7 +1,9 @@
 import ./buttons { Hop }
 import ./happenings { Happening }
 import ./money { Good }
-import ./samples { Market, cake, leak, opened_market, play, purchase }
+import ./samples { Market, cake, first_village, leak, opened_market, play, purchase }
+import ./village { Village }
+import ../words/narrator { caption, verdict }
 
 // Runs her until she stops, and returns what's in her pocket after each lap.
 fn run(edit market: Market) -> List<Int> {
@@ -127,10 +129,7 @@ test "she doesn't set off without the stake" {
 test "she asks for less if nobody can pay the chalked rate" {
   var market = stocked_market()
   market.settle(purchase(leak, :favor_in_buttons, 1, 10))
-  for who in grown_ups {
-    hop = Hop { day: 0, from: :pocket(who), to: :coat(who), passage: :sewn }
-    market.goods.buttons.move(max(market.goods.holding(who, :button) - 8, 0), hop)
-  }
+  market.trim_pockets(8)
 
   // Nobody has more than 8 buttons, so 6 for 10 becomes 7 for 9, and then 7 for 8.
   expect run(edit market) == [19, 19]
@@ -148,4 +147,133 @@ test "she saves the only neighbor who has eggs for the egg deal" (seed: u8) {
   market.settle(purchase(cake, :egg_in_buttons, 2, 6))
   trip = notice_gap(market.board) else panic("no gap")
   expect plan_lap(trip, market.board, market.goods, edit rng) is not none
+}
+
+test "Pip never lets an open triangle go unnoticed until evening" {
+  var village = Village(each(0..4)), noticed_on = -1
+  while village.homes.day < 16 {
+    village.step()
+    if village.scene == :pip_notices { noticed_on = village.homes.day }
+    is_dusk = if village.feast() == :lanterns {
+      village.scene == :party
+    } else {
+      village.scene is :supper(_)
+    }
+
+    if is_dusk {
+      expect noticed_on == village.homes.day or village.board.rates()?.gape() == 0
+    }
+  }
+}
+
+test "left alone, Pip runs once a day at most, so a later gap stays open overnight" {
+  var days_run = List<Int>(), was_shut = false, reopened = 0
+  play(each(0..8), days: 32, (_, village) => {
+    is_shut = village.board.rates()?.gape() == 0
+    match village.scene {
+      :dawn(_, _, _) => was_shut = false
+      :pip_notices => {
+        expect not days_run.has(village.homes.day)
+        days_run.push(village.homes.day)
+      }
+      :pip_rests(_) => was_shut = is_shut
+      :supper(_) if was_shut and not is_shut => reopened += 1
+      else => {}
+    }
+  })
+
+  expect reopened > 0
+}
+
+test "on the first Lantern Night, Pip doesn't squint until the day's first errand is over" {
+  expect caption(first_village(presses: 237)).starts_with("Lantern Night.")
+    and first_village(presses: 237).homes.day == 7
+  expect caption(first_village(presses: 240)).starts_with("Odile gives Mungo")
+  expect caption(first_village(presses: 241)).starts_with("Pip squints")
+}
+
+test "meddling brings Pip out again on the same day, if a lap would make two buttons" {
+  var outcomes = List<Bool>()
+  for seed in 0..12 {
+    var village = Village(seed)
+    while village.scene is not :pip_rests(_) { village.step() }
+    village.meddle(:lend_hen, :wren)
+    while village.scene is not :swap(_) { village.step() }
+    is_worth_it = is_tempted(village.board)
+    village.step()
+    expect (village.scene == :pip_notices) == is_worth_it
+    outcomes.push_unique(is_worth_it)
+  }
+
+  expect outcomes.size == 2
+}
+
+test "if your meddling brings a swap between her laps, Pip starts again from the new rates" {
+  var village = first_village()
+  while village.deal_on_stage()?.visitor != Villager.pip { village.step() }
+  village.meddle(:lend_hen, :wren)
+  while village.deal_on_stage()?.visitor != Villager.wren { village.step() }
+  while village.deal_on_stage()?.visitor != Villager.pip { village.step() }
+  some(:round_trip(trip)) = village.deal_on_stage()?.reason else panic("she isn't on a lap")
+  expect village.homes.day == 0 and trip.lap == 0 and trip.seen_after == village.board.swaps.size
+}
+
+test "however narrow the gap, Pip never runs on a board that she hasn't read" {
+  play(each(0..6), meddling: 0.2, (_, village) => {
+    some(:round_trip(trip)) = village.deal_on_stage()?.reason else return
+    expect village.board.swaps[trip.seen_after..].all(swap => swap.deal.visitor == :pip)
+  })
+}
+
+test "Pip is said to be done only if she is, and always when supper finds the triangle open" {
+  play(each(0..3), days: 8, meddling: each(0.0, 0.1), (_, village) => {
+    is_said = verdict(village).ends_with("Pip is done for the day.")
+    is_open = verdict(village).starts_with("Open!")
+    if village.scene is :supper(_) { expect is_said == is_open }
+    if not is_said { return }
+    expect is_open
+    var later = copy village
+    while later.homes.day == village.homes.day {
+      expect later.scene != :pip_notices and later.deal_on_stage()?.visitor != Villager.pip
+      later.step()
+    }
+  })
+}
+
+test "Pip never loses, and nearly always shuts the triangle" {
+  var village = Village(each(0..4)), pocket = 0, runs = 0, shut = 0
+  while village.homes.day < 24 {
+    village.step()
+    if village.scene == :pip_notices { pocket = village.homes.pocket(:pip) }
+    :pip_rests(takings) = village.scene else continue
+    expect takings >= 0
+    expect Good.all.map(good => village.homes.goods.holding(:pip, good)) == [pocket + takings, 0, 0]
+    runs += 1
+    if village.board.rates()?.gape() == 0 { shut += 1 }
+  }
+
+  expect shut * 4 >= runs * 3
+  expect profit(village.board) >= 40
+}
+
+test "if you interrupt Pip, she still counts the lap that she had already run" {
+  var village = first_village()
+  while village.deal_on_stage()?.visitor != Villager.pip { village.step() }
+  pocket = village.homes.pocket(:pip)
+  village.meddle(:lend_hen, :wren)
+  while village.scene is not :pip_rests(_) { village.step() }
+  expect village.scene == :pip_rests(village.homes.pocket(:pip) - pocket)
+}
+
+test "however you meddle, each of Pip's runs ends with just what her pocket has gained" {
+  var pocket_at_first: Int? = none
+  play(each(0..6), meddling: each(0.0, 0.05, 0.3), (_, village) => {
+    pocket = village.homes.pocket(:pip)
+    match village.scene {
+      :pip_notices if pocket_at_first is none => pocket_at_first = pocket
+      :pip_rests(takings) => expect pocket_at_first.take() == pocket - takings
+      :supper(_) => expect pocket_at_first is none
+      else => {}
+    }
+  })
 }

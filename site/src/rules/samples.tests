@@ -1,6 +1,7 @@
 // Markets and villages for tests to start from, and ways to play them.
 import random { Rng }
 import ./board { Board }
+import ./buttons { Hop }
 import ./deals { Deal }
 import ./fortune { Meddle }
 import ./goods { Goods }
@@ -34,6 +35,14 @@ pub fn opened_market() -> Market {
 }
 
 pub fn Market.settle(edit self, deal: Deal) { @board.settle(edit @goods, deal, 0) }
+
+// Each grown-up keeps this many buttons at most, and sews the rest on.
+pub fn Market.trim_pockets(edit self, most: Int) {
+  for who in grown_ups {
+    hop = Hop { day: 0, from: :pocket(who), to: :coat(who), passage: :sewn }
+    @goods.buttons.move(max(@goods.holding(who, :button) - most, 0), hop)
+  }
+}
 
 // Whoever it happened to buys from Hattie.
 pub fn purchase(happening: Happening, pair: Pair, wares: Int, coins: Int) -> Deal {

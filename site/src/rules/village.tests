@@ -1,7 +1,6 @@
 import ./buttons { gross }
-import ./money { Good, Price }
-import ./people { grown_ups }
-import ./samples { first_village, play, random_meddle }
+import ./money { Price }
+import ./samples { first_village, random_meddle }
 
 // Skips to just before supper, with these homes and this board. Tests start from `before_supper` in
 // samples.tests. This part of it is here because no other file may write a village's fields.
@@ -134,113 +133,6 @@ test "there are three hens to lend, and they come home after two nights" {
   }
 
   expect village.homes.spare_hens() == 3
-}
-
-test "Pip never loses, and nearly always shuts the triangle" {
-  var village = Village(each(0..4)), pocket = 0, runs = 0, shut = 0
-  while village.homes.day < 24 {
-    village.step()
-    if village.scene == :pip_notices { pocket = village.homes.pocket(:pip) }
-    :pip_rests(profit) = village.scene else continue
-    expect profit >= 0
-    expect Good.all.map(good => village.homes.goods.holding(:pip, good)) == [pocket + profit, 0, 0]
-    runs += 1
-    if village.board.rates()?.gape() == 0 { shut += 1 }
-  }
-
-  expect shut * 4 >= runs * 3
-  expect pip.profit(village.board) >= 40
-}
-
-test "Pip never lets an open triangle go unnoticed until evening" {
-  var village = Village(each(0..4)), noticed_on = -1
-  while village.homes.day < 16 {
-    village.step()
-    if village.scene == :pip_notices { noticed_on = village.homes.day }
-    is_dusk = if village.feast() == :lanterns {
-      village.scene == :party
-    } else {
-      village.scene is :supper(_)
-    }
-
-    if is_dusk {
-      expect noticed_on == village.homes.day or village.board.rates()?.gape() == 0
-    }
-  }
-}
-
-test "left alone, Pip runs once a day at most, so a later gap stays open overnight" {
-  var days_run = List<Int>(), was_shut = false, reopened = 0
-  play(each(0..8), days: 32, (_, village) => {
-    is_shut = village.board.rates()?.gape() == 0
-    match village.scene {
-      :dawn(_, _, _) => was_shut = false
-      :pip_notices => {
-        expect not days_run.has(village.homes.day)
-        days_run.push(village.homes.day)
-      }
-      :pip_rests(_) => was_shut = is_shut
-      :supper(_) if was_shut and not is_shut => reopened += 1
-      else => {}
-    }
-  })
-
-  expect reopened > 0
-}
-
-test "meddling brings Pip out again on the same day, if a lap would make two buttons" {
-  var outcomes = List<Bool>()
-  for seed in 0..12 {
-    var village = Village(seed)
-    while village.scene is not :pip_rests(_) { village.step() }
-    village.meddle(:lend_hen, :wren)
-    while village.scene is not :swap(_) { village.step() }
-    is_tempted = pip.is_tempted(village.board)
-    village.step()
-    expect (village.scene == :pip_notices) == is_tempted
-    outcomes.push_unique(is_tempted)
-  }
-
-  expect outcomes.size == 2
-}
-
-test "if your meddling brings a swap between her laps, Pip starts again from the new rates" {
-  var village = first_village()
-  while village.deal_on_stage()?.visitor != Villager.pip { village.step() }
-  village.meddle(:lend_hen, :wren)
-  while village.deal_on_stage()?.visitor != Villager.wren { village.step() }
-  while village.deal_on_stage()?.visitor != Villager.pip { village.step() }
-  some(:round_trip(trip)) = village.deal_on_stage()?.reason else panic("she isn't on a lap")
-  expect village.homes.day == 0 and trip.lap == 0 and trip.seen_after == village.board.swaps.size
-}
-
-test "if you interrupt Pip, she still counts the lap that she had already run" {
-  var village = first_village()
-  while village.deal_on_stage()?.visitor != Villager.pip { village.step() }
-  pocket = village.homes.pocket(:pip)
-  village.meddle(:lend_hen, :wren)
-  while village.scene is not :pip_rests(_) { village.step() }
-  expect village.scene == :pip_rests(village.homes.pocket(:pip) - pocket)
-}
-
-test "however you meddle, each of Pip's runs ends with just what her pocket has gained" {
-  var pocket_at_first: Int? = none
-  play(each(0..6), meddling: each(0.0, 0.05, 0.3), (_, village) => {
-    pocket = village.homes.pocket(:pip)
-    match village.scene {
-      :pip_notices if pocket_at_first is none => pocket_at_first = pocket
-      :pip_rests(profit) => expect pocket_at_first.take() == pocket - profit
-      :supper(_) => expect pocket_at_first is none
-      else => {}
-    }
-  })
-}
-
-test "however narrow the gap, Pip never runs on a board that she hasn't read" {
-  play(each(0..6), meddling: 0.2, (_, village) => {
-    some(:round_trip(trip)) = village.deal_on_stage()?.reason else return
-    expect village.board.swaps[trip.seen_after..].all(swap => swap.deal.visitor == :pip)
-  })
 }
 
 test "harvest night yanks every debtor, and leaves no strings" {

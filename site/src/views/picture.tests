@@ -1,4 +1,4 @@
-import test_tabs { BoundingBox, BrowserTab, becomes_true, css, wait }
+import test_tabs { BrowserTab, becomes_true, css, wait }
 import ../point { Point }
 import ../rules/money { Pair }
 import ../rules/people { Villager }
@@ -7,7 +7,7 @@ import ../stage/cast
 import ../stage/jaws
 import ../stage/plan
 import ../visits {
-  caption, has_jaws_at, hurry_to, ink_at, plan_scale, press_next, rates, visit, watch_until,
+  caption, has_jaws_at, hurry_to, ink_at, plan_scale, press_next, visit, watch_until,
 }
 
 with test_tabs

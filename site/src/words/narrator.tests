@@ -1,5 +1,4 @@
 import random
-import ../rules/buttons { Hop }
 import ../rules/favors { Favors }
 import ../rules/happenings { Happening }
 import ../rules/people { Villager, grown_ups }
@@ -44,11 +43,7 @@ test "an opening offer is rounded in the visitor's own favor" {
 test "when Pip has to ask for less, nobody puts it down to fractions" {
   var market = opened_market(), rng = random.new(1)
   market.settle(purchase(leak, :favor_in_buttons, 1, 10))
-  for who in grown_ups {
-    hop = Hop { day: 0, from: :pocket(who), to: :coat(who), passage: :sewn }
-    market.goods.buttons.move(max(market.goods.holding(who, :button) - 8, 0), hop)
-  }
-
+  market.trim_pockets(8)
   trip = pip.notice_gap(market.board) else panic("no gap")
   deals = pip.plan_lap(trip, market.board, market.goods, edit rng) else panic("no lap")
   expect banter(deals[2], market.board.rate(:favor_in_buttons))
@@ -251,21 +246,6 @@ test "on the second Harvest night, Mungo's five debtors are listed with commas" 
   expect caption(village).contains("yanks Alder, Odile, Gran, Wren and Bram out of bed")
 }
 
-test "Pip is said to be done only if she is, and always when supper finds the triangle open" {
-  play(each(0..3), days: 8, meddling: each(0.0, 0.1), (_, village) => {
-    is_said = verdict(village).ends_with("Pip is done for the day.")
-    is_open = verdict(village).starts_with("Open!")
-    if village.scene is :supper(_) { expect is_said == is_open }
-    if not is_said { return }
-    expect is_open
-    var later = copy village
-    while later.homes.day == village.homes.day {
-      expect later.scene != :pip_notices and later.deal_on_stage()?.visitor != Villager.pip
-      later.step()
-    }
-  })
-}
-
 test cold_supper {
   Supper { eggs: 6, porridge: 1 }                                =>
     "The village eats 6 eggs and 1 bowl of porridge for supper. Nobody goes to bed hungry."
@@ -309,11 +289,4 @@ test "Pip doesn't get the credit when Mungo's swap shuts the triangle" {
   expect caption(village).starts_with("Mungo gives Gran 4 eggs for a favor.")
   village.step()
   expect caption(village) == "Somebody else's swap has shut the triangle. Pip is 2 buttons richer."
-}
-
-test "on the first Lantern Night, Pip doesn't squint until the day's first errand is over" {
-  expect caption(first_village(presses: 237)).starts_with("Lantern Night.")
-    and first_village(presses: 237).homes.day == 7
-  expect caption(first_village(presses: 240)).starts_with("Odile gives Mungo")
-  expect caption(first_village(presses: 241)).starts_with("Pip squints")
 }
