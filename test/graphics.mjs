@@ -1,5 +1,7 @@
 #!/usr/bin/env node
-// The browser's graphics restart, as they do when a driver resets, and wipe every canvas.
+// The browser's graphics restart, as they do when a driver resets, and wipe every canvas. These
+// tests are of what comes back, and outage.mjs has the time in between. They're two scripts because
+// each test starts a browser, and together they would pass the minute that a script may take.
 import assert from "node:assert/strict"
 import { drawings, gpuTest, restartGraphics } from "./support/gpu.mjs"
 

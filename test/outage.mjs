@@ -1,5 +1,6 @@
 #!/usr/bin/env node
-// What the page does between losing the browser's graphics and getting them back.
+// What the page does between losing the browser's graphics and getting them back. graphics.mjs
+// has what comes back, and says why the two are apart.
 import assert from "node:assert/strict"
 import { until } from "./support/chromium.mjs"
 import { drawings, gpuTest, restartGraphics } from "./support/gpu.mjs"

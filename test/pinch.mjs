@@ -3,13 +3,9 @@
 import assert from "node:assert/strict"
 import { test } from "node:test"
 import { until, withChromium } from "./support/chromium.mjs"
+import { doorsteps } from "./support/plan.mjs"
 
 const showMe = ".toast [aria-keyshortcuts]"
-
-const doorsteps = {
-  Hattie: [295, 322], Bram: [503, 272], Odile: [697, 272], Mungo: [905, 322],
-  Wren: [985, 560], Gran: [865, 700], Alder: [335, 700],
-}
 
 const notice = tab => tab.text(`.toast:has([aria-keyshortcuts]) span`)
 
@@ -66,8 +62,6 @@ async function pinchOn(tab, scale, across, down, corner) {
   await tab.frames()
 }
 
-const isAtRest = tab => tab.run(() => document.querySelector("[aria-label=Play]") !== null)
-
 // Chromium stops at 5x unless it's told otherwise.
 const allowTenfold = tab => tab.run(() => document.querySelector("[name=viewport]").content += ", maximum-scale=10")
 
@@ -83,7 +77,7 @@ for (const [width, height] of [[390, 750], [844, 390]]) {
       const view = [pick([1, 1.2, 1.5, 2, 3, 5, 6]), pick([2, 30, 70, 98]), pick([2, 50, 98]), pick(["start", "end"])]
       await pinchOn(tab, ...view)
       await tab.press("5x", "Next")
-      await until("a notice or the scene's end", async () => await notice(tab) || isAtRest(tab))
+      await until("a notice or the scene's end", async () => await notice(tab) || tab.isAtRest())
       const words = await notice(tab), where = `at press ${press}, pinched on ${view}`
       if (!words) continue
       notices++
@@ -91,7 +85,7 @@ for (const [width, height] of [[390, 750], [844, 390]]) {
       const [, host] = words.match(/^\w+ and (\w+) are waiting for you to look\.$/)
       await tapShowMe(tab)
       assert.ok(await isDealShowing(tab, host), `the deal isn't showing ${where}`)
-      await until("the scene's end", () => isAtRest(tab))
+      await until("the scene's end", () => tab.isAtRest())
     }
 
     assert.match(await tab.text(".caption"), /^Snap!/)

@@ -3,6 +3,7 @@
 import assert from "node:assert/strict"
 import { test } from "node:test"
 import { withChromium } from "./support/chromium.mjs"
+import { doorsteps } from "./support/plan.mjs"
 
 // Taps a point of the plan. Returns whose sheet is up, and the title of any strip that opened.
 async function tapOn(tab, x, y, fingerWidth) {
@@ -26,10 +27,7 @@ test("after press 10, a fingertip on Pip brings up Pip, and one on the card open
 }))
 
 // Whose feet are where after press 9, when Bram is at Alder's door, in front of a card.
-const feet = {
-  Hattie: [295, 322], Bram: [443, 706], Odile: [697, 272], Mungo: [905, 322],
-  Wren: [985, 560], Gran: [865, 700], Alder: [335, 700], Pip: [222, 545],
-}
+const feet = { ...doorsteps, Bram: [443, 706] }
 
 test("however wide the finger, a tap on somebody's boots or face brings up their sheet alone", () => withChromium([], async tab => {
   await tab.visit(390, 750)

@@ -118,10 +118,15 @@ class Tab {
     }, labels)
   }
 
+  // Whether the village is paused, as it is once the last scene that was asked for has finished.
+  isAtRest() {
+    return this.run(() => document.querySelector("[aria-label=Play]") !== null)
+  }
+
   // Presses Next, and lets the last scene finish, at 5x.
   async next(times) {
     await this.press("5x", ...Array(times).fill("Next"))
-    await until("the scene ends", () => this.run(() => document.querySelector("[aria-label=Play]") !== null))
+    await until("the scene ends", () => this.isAtRest())
     await this.frames()
   }
 
