@@ -74,7 +74,7 @@ test "after hurrying for nearly two years, the page agrees with the same village
   while village.homes.day < 14 { village.step() }
   expect caption(tab) == narrator.caption(village)
   expect rates(tab) == Pair.all.map(pair => amounts.rate(pair, village.board.rate(pair)))
-  expect tab.texts(css(".verdict")) == [amounts.verdict(village.board.rates())]
+  expect tab.texts(css(".verdict")) == [amounts.round_trip(village.board.rates())]
   check_trail(tab, village)
   expect Pair.all.any(pair => village.board.moves(pair).size > 30)
   for pair in Pair.all { check_comic(tab, village.board, pair) }

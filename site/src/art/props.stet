@@ -1,5 +1,4 @@
 // A doodle for each incident. It's drawn about the feet of the one it happened to, who faces right.
-import math { tau }
 import ./animals
 import ./coinage
 import ./inks {
@@ -7,6 +6,7 @@ import ./inks {
 }
 import ./marker { Marker, scatter }
 import ./scenery { puff }
+import ./weather
 import ./yards
 import ../point { Point }
 import ../rules/happenings { Happening }
@@ -30,7 +30,7 @@ pub fn draw(marker: Marker, happening: Happening, clock: F64) {
       marker.at(Point(0, 0), size: 1.4, turn: wiggle * 0.05, () => yards.basket(marker, count))
     :heat => {
       yards.basket(marker, count)
-      marker.at(Point(36, -92), size: 0.7, () => sun(marker, clock))
+      marker.at(Point(36, -92), size: 0.7, () => weather.sun(marker, clock))
     }
     :lent_hen => {
       marker.at(Point(0, -24.0 - wiggle.abs() * 5.0), size: 1.3, () => animals.hen(marker, :lent))
@@ -191,33 +191,4 @@ fn snowdrift(marker: Marker) {
   marker.line([(8, -40), (26, -84)], ink: brown, width: 7)
   marker.blob([(-62, 4), (-30, -30), (0, -72), (34, -30), (66, 4)], white)
   for x in [-12.0, 8.0] { marker.oval(x, -8, 9, 8, tan) }
-}
-
-pub fn sun(marker: Marker, clock: F64) {
-  for ray in 0..10 {
-    marker.at(Point(0, 0), turn: F64(ray) * tau / 10.0 + clock * 0.15, () => {
-      marker.line([(31, 0), (43, 0)], ink: orange, width: 5.5)
-    })
-  }
-
-  marker.oval(0, 0, 24, 24, yellow, width: 4)
-  for x in [-8.0, 8.0] { marker.dot(x, -4, 2.6) }
-  marker.curve([(-9, 6), (0, 15), (9, 6)], width: 3)
-}
-
-pub fn scarecrow(marker: Marker, is_bride: Bool) {
-  marker.line([(0, 0), (0, -60)], ink: brown, width: 6)
-  marker.line([(-32, -48), (32, -48)], ink: brown, width: 6)
-  marker.polygon(
-    [(-18, -55), (18, -55), (15, -18), (5, -24), (-3, -17), (-15, -22)],
-    if is_bride { white } else { blue },
-  )
-  marker.oval(0, -69, 15, 14, orange)
-  for x in [-5.0, 5.0] { marker.dot(x, -71, 2.2) }
-  marker.line([(-7, -64), (-2, -61), (2, -64), (7, -62)], width: 2)
-  if is_bride {
-    puff(marker, Point(0, -85), 16, 7, pink)
-  } else {
-    marker.box(-11, -98, 11, -81, gray)
-  }
 }

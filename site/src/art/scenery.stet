@@ -2,10 +2,9 @@
 import math { tau }
 import ./houses { house }
 import ./inks {
-  blue, brown, green, lime, orange, paper, pink, purple, red, sky, tan, white, yellow,
+  blue, brown, gray, green, lime, orange, paper, pink, purple, red, sky, tan, white, yellow,
 }
 import ./marker { Marker, scatter }
-import ./props
 import ../point { Point }
 import ../rules/calendar { Day, Season, feast_on, is_hard_winter }
 import ../rules/people { Villager }
@@ -52,8 +51,8 @@ pub fn backdrop(marker: Marker, day: Day) {
   for spot in trees { marker.at(spot, () => tree(marker, feast.season)) }
   if feast is :wedding | :lanterns | :harvest { bunting(marker) }
   if feast == :wedding {
-    marker.at(Point(570, 748), () => props.scarecrow(marker, true))
-    marker.at(Point(632, 748), () => props.scarecrow(marker, false))
+    marker.at(Point(570, 748), () => scarecrow(marker, true))
+    marker.at(Point(632, 748), () => scarecrow(marker, false))
   }
 
   for who in Villager.all {
@@ -152,5 +151,22 @@ fn bunting(marker: Marker) {
     for at, knot in knots {
       marker.at(knot, () => marker.polygon([(-8, 0), (8, 0), (0, 18)], inks[at % 5], width: 2.5))
     }
+  }
+}
+
+fn scarecrow(marker: Marker, is_bride: Bool) {
+  marker.line([(0, 0), (0, -60)], ink: brown, width: 6)
+  marker.line([(-32, -48), (32, -48)], ink: brown, width: 6)
+  marker.polygon(
+    [(-18, -55), (18, -55), (15, -18), (5, -24), (-3, -17), (-15, -22)],
+    if is_bride { white } else { blue },
+  )
+  marker.oval(0, -69, 15, 14, orange)
+  for x in [-5.0, 5.0] { marker.dot(x, -71, 2.2) }
+  marker.line([(-7, -64), (-2, -61), (2, -64), (7, -62)], width: 2)
+  if is_bride {
+    puff(marker, Point(0, -85), 16, 7, pink)
+  } else {
+    marker.box(-11, -98, 11, -81, gray)
   }
 }

@@ -6,6 +6,7 @@ import ../point { Point }
 import ../rules/board { Board }
 import ../rules/money { Pair, Price }
 import ../rules/triangle { Opening, Way }
+import ../stage/cards
 import ../stage/jaws { egg_corner, favor_corner }
 import ../words/amounts
 
@@ -50,7 +51,7 @@ pub fn triangle(
     }
 
     if opening is some(open) { arrows(marker, going(open.way, from, to), clock) }
-    marker.at(jaws.card(pair, is_large_print).middle, () => {
+    marker.at(cards.card(pair, is_large_print).middle, () => {
       placard(marker, pair, board.rate(pair), just_swapped == pair, is_large_print: is_large_print)
     })
   }
@@ -183,7 +184,7 @@ pub fn placard(
   claim Marker.write(text: amounts.units(pair, price)) called
     or (Marker.write(text: halves.0) called and Marker.write(text: halves.1) called)
 
-  card = jaws.card(pair, is_large_print)
+  card = cards.card(pair, is_large_print)
   (right, bottom) = (card.size.x / 2.0, card.size.y / 2.0)
   marker.box(-right, -bottom, right, bottom + 1.0, if is_fresh { yellow } else { paper })
   marker.line(

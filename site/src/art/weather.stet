@@ -1,9 +1,9 @@
 // The sky, what falls from it, and the dark.
 import browser
+import math { tau }
 import ./houses
 import ./inks { orange, red, white, yellow }
 import ./marker { Marker, scatter }
-import ./props
 import ./scenery { puff }
 import ../point { Point, ease }
 import ../rules/calendar { is_hard_winter }
@@ -32,13 +32,25 @@ pub fn darkness(show: Show) -> F64 {
 pub fn sky(marker: Marker, show: Show) {
   size = if show.village.feast() == :heat_wave { 1.35 } else { 0.95 }
   if darkness(show) < moonrise {
-    marker.at(high_in_the_sky, size: size, () => props.sun(marker, show.clock))
+    marker.at(high_in_the_sky, size: size, () => sun(marker, show.clock))
   }
 
   for cloud in 0..3 {
     x = (F64(cloud) * 430.0 + 400.0 + show.clock * 6.0).floor_mod(width + 160.0) - 80.0
     marker.at(Point(x, 24), () => puff(marker, Point(0, 0), 44, 14, white))
   }
+}
+
+pub fn sun(marker: Marker, clock: F64) {
+  for ray in 0..10 {
+    marker.at(Point(0, 0), turn: F64(ray) * tau / 10.0 + clock * 0.15, () => {
+      marker.line([(31, 0), (43, 0)], ink: orange, width: 5.5)
+    })
+  }
+
+  marker.oval(0, 0, 24, 24, yellow, width: 4)
+  for x in [-8.0, 8.0] { marker.dot(x, -4, 2.6) }
+  marker.curve([(-9, 6), (0, 15), (9, 6)], width: 3)
 }
 
 fn moon(marker: Marker) {

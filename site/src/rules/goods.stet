@@ -1,4 +1,4 @@
-// Everything that the villagers own, of all three kinds.
+// Who has the three kinds of money, and how it changes hands. Sacks and hens are in homes.stet.
 import ./buttons { Buttons, Hop }
 import ./calendar { Day }
 import ./deals { Deal }

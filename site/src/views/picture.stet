@@ -8,7 +8,7 @@ import ./taps { Landmark }
 import ../point { Point }
 import ../rules/money { Pair }
 import ../rules/people { Villager }
-import ../stage/jaws
+import ../stage/cards
 import ../stage/plan
 import ../words/amounts
 
@@ -38,7 +38,7 @@ pub view Picture() {
           />
         }
         for pair in Pair.all {
-          card = jaws.card(pair, @is_large_print)
+          card = cards.card(pair, @is_large_print)
           <Hotspot
             landmark={:card(pair)}
             label="Why so many {amounts.units(pair, none)}?"

@@ -4,7 +4,6 @@ import ../rules/money { Pair }
 import ../rules/people { Villager }
 import ../rules/samples { first_village }
 import ../stage/cast
-import ../stage/jaws
 import ../stage/plan
 import ../visits {
   caption, has_jaws_at, hurry_to, ink_at, plan_scale, press_next, visit, watch_until,
@@ -58,7 +57,11 @@ fn black_along(tab: BrowserTab, from: Point, to: Point) -> List<Bool> {
 // A slice through the figure on each rate's card.
 fn figures(tab: BrowserTab) -> List<List<Bool>> {
   Pair.all.map(
-    pair => black_along(tab, jaws.label(pair).moved(-26, -17), jaws.label(pair).moved(-2, -17))
+    pair => black_along(
+      tab,
+      cards.middle_of(pair).moved(-26, -17),
+      cards.middle_of(pair).moved(-2, -17),
+    )
   )
 }
 
@@ -96,7 +99,7 @@ test "night dims the grass, and not the triangle or its cards" {
   expect becomes_true(5s, () => caption(tab).contains("for supper"))
   wait(1500ms)
   expect ink_at(tab, 60, 370).g < grass_by_day.g - 60
-  for spot in Pair.all.map(pair => jaws.label(pair).moved(58, -18)) + [Point(600, 440)] {
+  for spot in Pair.all.map(pair => cards.middle_of(pair).moved(58, -18)) + [Point(600, 440)] {
     expect ink_at(tab, spot.x, spot.y).r > 220
   }
 }

@@ -75,7 +75,8 @@ pub fn percent_gain(opening: Opening) -> Text {
   "+{percent.to_fixed(if percent < 1.0 { 2 } else { 0 })}%"
 }
 
-pub fn verdict(rates: Rates?) -> Text {
+// What trading all the way round these rates would come to.
+pub fn round_trip(rates: Rates?) -> Text {
   known = rates else return "There's no triangle until all three swaps have been seen."
   opening = known.opening() else return "Shut. A round trip breaks even."
   (stake, back) = per_favor(opening)
@@ -93,7 +94,7 @@ expect figure(Price { wares: 6, coins: 11 }) == "1+5/6"
 expect percent_gain(Opening { way: :eggs_first, stake: 3, back: 5, favors: 1 }) == "+67%"
 expect date(12) == "Harvest, year 2"
 
-test "the verdict spells out the round trip that pays" {
+test "the round trip that pays is spelled out" {
   rates = Rates {
     egg_in_buttons: Price { wares: 4, coins: 7 },
     favor_in_eggs: Price { wares: 1, coins: 2 },
@@ -101,6 +102,6 @@ test "the verdict spells out the round trip that pays" {
   }
 
   cheap_favors = Rates { ..rates, favor_in_buttons: Price { wares: 1, coins: 3 } }
-  expect verdict(rates) == "Open! 3½ buttons → 2 eggs → a favor → 7 back."
-  expect verdict(cheap_favors) == "Open! 3 buttons → a favor → 2 eggs → 3½ back."
+  expect round_trip(rates) == "Open! 3½ buttons → 2 eggs → a favor → 7 back."
+  expect round_trip(cheap_favors) == "Open! 3 buttons → a favor → 2 eggs → 3½ back."
 }

@@ -129,9 +129,9 @@ fn pips_day(board: Board, profit: Int) -> Text {
 
 // The words by the rates. A gap that Pip is leaving until tomorrow mustn't look overlooked.
 pub fn verdict(village: Village) -> Text {
-  rates = village.board.rates()
+  round_trip = amounts.round_trip(village.board.rates())
   is_left_open = village.board.is_open() and village.is_pip_done()
-  "{amounts.verdict(rates)}{if is_left_open { " Pip is done for the day." } else { "" }}"
+  if is_left_open { "{round_trip} Pip is done for the day." } else { round_trip }
 }
 
 fn yank(favors: [Favor]) -> Text {
