@@ -12,9 +12,9 @@ import ../rules/winter { Winter }
 import ../stage/cast { Actor, whereabouts }
 import ../stage/plan
 import ../stage/show { Show }
+import ../words/banter { Banter }
 import ../words/button_box { look_of }
 import ../words/gossip
-import ../words/narrator
 import ../rules/happenings { Happening }
 
 pub fn draw(marker: Marker, show: Show, actors: [Actor]) {
@@ -59,7 +59,7 @@ fn looking_back(marker: Marker, actors: [Actor], winter: Winter) {
 
 fn haggling(marker: Marker, show: Show, actors: [Actor], deal: Deal) {
   if deal.visitor == :pip { return }
-  (offer, answer) = narrator.banter(deal, show.village.board.rate(deal.pair))
+  Banter { offer, answer } = banter.over(deal, show.village.board.rate(deal.pair))
   if show.progress() > 0.68 {
     say(marker, actors, deal.host, answer)
   } else if show.progress() < cast.travel_share(show.village) and deal.reason is :need(happening) {
@@ -85,12 +85,8 @@ fn swapping(marker: Marker, show: Show, actors: [Actor], number: Int) {
 
   // Pip doesn't stop to haggle, so her hosts only get their word in as the goods fly.
   if deal.visitor == :pip and village.board.is_swing(number) {
-    say(
-      marker,
-      actors,
-      deal.host,
-      narrator.banter(deal, village.board.rate_after(deal.pair, number)).1,
-    )
+    chalked = village.board.rate_after(deal.pair, number)
+    say(marker, actors, deal.host, banter.over(deal, chalked).answer)
   }
 }
 

@@ -16,8 +16,8 @@ import ../rules/money { Lot, Pair, Price }
 import ../rules/people { Villager }
 import ../stage/cast { Actor, Mood, reaction }
 import ../stage/jaws
+import ../words/banter { Banter }
 import ../words/gossip
-import ../words/narrator
 import ../words/strip { Drawing }
 
 // A panel is square, and this many units across.
@@ -115,7 +115,7 @@ fn haggle(marker: Marker, deal: Deal, chalked: Price?, outfit: Outfit) {
   )
   marker.at(Point(150, 186), () => passing(marker, deal.given(), 1.0))
   marker.at(Point(150, 246), () => passing(marker, deal.got(), -1.0))
-  (offer, answer) = narrator.banter(deal, chalked)
+  Banter { offer, answer } = banter.over(deal, chalked)
   speech(marker, offer, Point(36, 82), side)
   speech(marker, answer, Point(240, 150), side, widest: 135)
 }

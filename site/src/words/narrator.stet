@@ -1,5 +1,6 @@
-// The caption under each scene, and what people say as they haggle.
+// The caption under each scene, and the words by the rates.
 import ./amounts { amount, figure, listed, lot, sacks, suppers }
+import ./errands
 import ./gossip
 import ../rules/board { Board }
 import ../rules/calendar { is_hard_winter }
@@ -7,7 +8,6 @@ import ../rules/deals { Deal, Trip }
 import ../rules/favors { Favor }
 import ../rules/happenings { Happening }
 import ../rules/homes { Supper }
-import ../rules/money { Price }
 import ../rules/people { Villager }
 import ../rules/village { Village }
 import ../rules/winter { Winter }
@@ -19,9 +19,7 @@ pub fn caption(village: Village) -> Text {
     :news(happening) => gossip.news(happening)
     :haggle(deal) => "{deal.visitor.title} goes to haggle with {deal.host.title}."
     :swap(number) => "{handover(village.board.swaps[number].deal)} {effect(village.board, number)}"
-    :no_takers(happening) if happening.incident == :bare_cupboard =>
-      "{happening.who.title} finds nobody with an egg to spare. No swap, so no rate moves."
-    :no_takers(happening) => "{happening.who.title} can't find a deal. No swap, so no rate moves."
+    :no_takers(happening) => no_takers(happening)
     :pip_notices => "Pip squints at the triangle, and counts on her fingers."
     :pip_rests(profit) => pips_day(village.board, profit)
     :party if village.feast() == :wedding => "The scarecrows are married, and everybody dances."
@@ -43,6 +41,11 @@ fn dawn(village: Village, laid: Int, sewn: Int, sacks_sown: Int) -> Text {
   sewing = if sewn > 0 { " Last night's sewing took {amount(sewn, :button)}." } else { "" }
   sowing = if sacks_sown > 0 { " The village sows the {sacks(sacks_sown)} left over." } else { "" }
   "{village.feast().title}.{weather} {laying}{sewing}{sowing}"
+}
+
+fn no_takers(happening: Happening) -> Text {
+  in_vain = errands.telling(happening.incident).in_vain
+  "{happening.who.title} {in_vain}. No swap, so no rate moves."
 }
 
 fn cold_supper(supper: Supper) -> Text {
@@ -138,41 +141,4 @@ fn yank(favors: [Favor]) -> Text {
   var names = List<Text>()
   for favor in favors { names.push_unique(favor.debtor.title) }
   "{favors[0].holder.title} calls in {amount(favors.size, :favor)}, and yanks {listed(names)} out of bed to bring in {sacks(favors.size)}!"
-}
-
-// The visitor's offer at the chalked rate, and the host's answer.
-pub fn banter(deal: Deal, chalked: Price?) -> (Text, Text) {
-  if deal.reason is :need(Happening { incident: :bare_cupboard, .. }) and not deal.is_buying {
-    return ("A favor for just one egg?", "Hard up? Go on, then.")
-  }
-
-  going = chalked else deal.price
-  wares = deal.price.wares
-  hoped = max(if deal.is_buying { going.rounded_down(wares) } else { going.rounded_up(wares) }, 1)
-  coins = amount(hoped, deal.pair.coin)
-  offer = if deal.is_buying {
-    "{coins} for {lot(deal.wares())}?"
-  } else {
-    "Give me {coins} for {lot(deal.wares())}?"
-  }
-
-  if hoped == deal.price.coins { return (offer, "Fair enough.") }
-  retort = if deal.reason is :round_trip(_) {
-    is_rounded = going.rounded_down(wares) <= deal.price.coins <= going.rounded_up(wares)
-    if deal.is_return_visit {
-      "You again?"
-    } else if is_rounded {
-      "No fractions!"
-    } else {
-      "Nice try!"
-    }
-  } else if deal.scarce_eggs is not none {
-    "So few left!"
-  } else if deal.is_buying {
-    "In a hurry?"
-  } else {
-    "Keen to sell?"
-  }
-
-  (offer, "{retort} Make it {deal.price.coins}.")
 }

@@ -1,5 +1,6 @@
 // The script of the comic strip that explains a swap. It's all read from the board.
 import ./amounts { figure }
+import ./errands
 import ./gossip
 import ./narrator
 import ../rules/board { Board }
@@ -58,14 +59,7 @@ fn incident(happening: Happening) -> Panel {
 }
 
 fn wish(happening: Happening, scarce_eggs: Int? = none) -> Panel {
-  goods = if happening.incident.good == :favor {
-    "a favor"
-  } else if happening.incident == :bare_cupboard {
-    "an egg"
-  } else {
-    "{happening.incident.good.name}s"
-  }
-
+  goods = errands.telling(happening.incident).goods
   urge = if happening.incident.wants_more { "get" } else { "part with" }
   snag = if scarce_eggs is some(eggs) {
     "the whole village has only {amounts.amount(eggs, :egg)}"
