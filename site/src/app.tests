@@ -4,7 +4,7 @@ import ./rules/money { Pair }
 import ./rules/people { Villager }
 import ./rules/samples { first_village }
 import ./stage/plan
-import ./visits { caption, hurry_to, ink_at, rates, visit, watch_until }
+import ./visits { caption, hurry_to, ink_at, press_next, rates, visit, watch_until }
 import ./words/amounts
 import ./words/strip
 import ./words/travels
@@ -15,6 +15,24 @@ test "the page loads, handwriting and all, with no complaint from the browser" {
   tab = visit()
   wait(1s)
   expect tab.browser_messages().is_empty()
+}
+
+test "the example in README.md goes as it says" {
+  set_time_limit(120s)
+  tab = visit()
+  press_next(tab, times: 7)
+  thaw = "It thaws! Everyone unpicks their coat, and Bram pockets 4 buttons."
+  expect caption(tab) == thaw and tab.is_visible("Shut. A round trip breaks even.")
+  press_next(tab, times: 2)
+  expect caption(tab).starts_with("Bram gives Alder 8 buttons for a favor.")
+  expect tab.is_visible("Open! 6 buttons → 3 eggs → a favor → 8 back.")
+  tab.click(css(".why", showing: "8 buttons to the favor"))
+  expect tab.is_visible("Why it went from 6 to 8 buttons to the favor")
+  expect tab.texts(css("figcaption"))[0] == thaw
+  tab.click("Close")
+  press_next(tab, times: 20)
+  expect caption(tab)
+    == "Snap! That lap broke even, so the triangle is shut. Pip is 3 buttons richer."
 }
 
 test "a rate appears only when its swap does" {
