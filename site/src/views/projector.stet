@@ -12,7 +12,7 @@ const longest_frame_ms = 250.0
 pub fn play(canvas: HTMLCanvasElement) {
   // The clock ticks only while the village is in sight, and is told just how much of it is.
   claim before theater.tick(_, told) {
-    last screen.part_on_screen(canvas, _) returned some(measured) and identical(told, measured)
+    last screen.part_on_screen(canvas) returned some(measured) and identical(told, measured)
   }
 
   // Each tick gets a frame of its own, on an easel that can be drawn on.

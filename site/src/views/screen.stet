@@ -44,10 +44,9 @@ pub fn Screen.bottom(self) -> F64 { @top + @height }
 
 // Measures the village's canvas for a new frame, and keeps the answer in `framing`.
 pub fn look_at(canvas: HTMLCanvasElement) -> Framing {
-  screen = measure()
-  (across, down) = screen.room_for_picture()
+  (across, down) = measure().room_for_picture()
   seen = Framing {
-    in_view: part_on_screen(canvas, screen),
+    in_view: part_on_screen(canvas),
     is_pinched_too_far: min(across, down) < 1.0 / deals_across_picture,
     is_large_print: canvas.get_bounding_client_rect().width < narrowest_for_small_print,
   }
@@ -63,7 +62,8 @@ pub fn Screen.room_for_picture(self) -> (F64, F64) {
 }
 
 // The canvas is clipped by the picture's border, and then by the screen.
-pub fn part_on_screen(canvas: HTMLCanvasElement, screen: Screen) -> Sight? {
+pub fn part_on_screen(canvas: HTMLCanvasElement) -> Sight? {
+  screen = measure()
   picture = canvas.closest(".picture") else panic("the canvas is inside the picture")
   (box, paper) = (picture.get_bounding_client_rect(), canvas.get_bounding_client_rect())
   (left, top) = (max(box.left, screen.left), max(box.top, screen.top))
